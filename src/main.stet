@@ -1,0 +1,47 @@
+// cloakroom [--seed N]
+//
+// Plays one game of Cloakroom Diplomacy on the terminal.
+import cli
+import io
+import screen_io { ScreenIo }
+import terminal
+import extra/term_ui as ui
+import ./game { Game }
+import ./view
+
+// Fetch coats at a failed summit, and keep the right delegates waiting together.
+data Options {
+  seed: u32?,  // play this summit, and not a random one
+}
+
+Options is cli.Cli { seed as "--seed N" }
+
+// How long the program has to finish after a signal such as SIGTERM.
+const time_to_stop = 5s
+
+// Takes over the terminal, runs the view until it ends, and then puts the terminal back.
+fn run_on_screen(edit game: Game) -> ui.Ending {
+  (ending, received) = terminal.full_screen(time_to_stop, screen => with ScreenIo = screen.io() {
+    ui.run(edit game, (edit draft, edit provider) => with ui.View = edit provider {
+      view.show(edit draft)
+    })
+  })
+
+  // If a signal stopped the program, it exits by that signal once main has returned.
+  if received is some(signal) { Signals.exit_with_signal(signal) }
+  ending
+}
+
+fn main() -> u8 {
+  options = cli.read<Options>("cloakroom") catch e { return cli.report(e) }
+  seed = options.seed else u32(Random.below(100_000))
+  var game = Game.new(seed)
+  ending = run_on_screen(edit game) catch e {
+    return io.report(1, "cloakroom: can't use the terminal: {e}")
+  }
+
+  match ending {
+    :quit => 0
+    :interrupted => 130  // as a shell reports Ctrl-C
+  }
+}

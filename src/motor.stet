@@ -1,0 +1,51 @@
+// The motion of the revolving rail. It's measured in steps, so that it can glide between hooks.
+import ./coats { Hook, hook_count }
+
+pub const steps_per_hook = 9
+const steps_per_turn = hook_count * steps_per_hook
+
+// In steps per tick. The rail slows down as it arrives.
+const min_speed = 2
+const max_speed = 5
+
+// A key that's held repeats faster than the rail can turn. Keeping only a few pushes lets the rail
+// stop soon after the key is released.
+const max_stored_pushes = 3
+
+pub table Push | hooks: Int {
+  nudge_back   | -1
+  nudge_on     | 1
+  shove_back   | -5
+  shove_on     | 5
+}
+
+pub type Motor {
+  pub readonly position: Int = 0,
+  // The steps that are still to go, which are negative for going back.
+  travel: Int = 0,
+}
+  claim 0 <= @position < steps_per_turn
+  // The rail always comes to rest with a hook at the pointer.
+  claim (@position + @travel) % steps_per_hook == 0
+
+pub fn Motor.new() -> Motor { Motor {} }
+
+pub fn Motor.is_still(self) -> Bool { @travel == 0 }
+
+// Returns the hook that's nearest to the pointer.
+pub fn Motor.hook(self) -> Hook {
+  ((@position + steps_per_hook / 2) / steps_per_hook).floor_mod(hook_count)
+}
+
+pub fn Motor.push(edit self, push: Push) {
+  steps = push.hooks * steps_per_hook
+  if (@travel + steps) / steps < max_stored_pushes + 1 { @travel += steps }
+}
+
+pub fn Motor.tick(edit self) {
+  distance = @travel.abs()
+  speed = min(distance, distance.ceil_div(3).clamp(min_speed, max_speed))
+  steps = if @travel < 0 { -speed } else { speed }
+  @position = (@position + steps).floor_mod(steps_per_turn)
+  @travel -= steps
+}

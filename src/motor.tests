@@ -1,0 +1,33 @@
+fn Motor.come_to_rest(edit self) {
+  while not @is_still() { @tick() }
+}
+
+fn hook_after(pushes: [Push]) -> Hook {
+  var motor = Motor.new()
+  for push in pushes { motor.push(push) }
+  motor.come_to_rest()
+  motor.hook()
+}
+
+test "a nudge moves one hook, and a shove five" {
+  expect hook_after([:nudge_on]) == 1
+  expect hook_after([:nudge_on, :nudge_on, :shove_on]) == 7
+  expect hook_after([:shove_on, :nudge_back]) == 4
+}
+
+test "the rail is a loop" { expect hook_after([:nudge_back]) == 35 }
+
+test "a held key doesn't wind the rail up" {
+  expect hook_after(List.filled(50, Push.nudge_on)) == 3
+  expect hook_after(List.filled(50, Push.shove_back)) == 21
+}
+
+test "the rail comes to rest on a hook" (moves: List<Push?>) {
+  var motor = Motor.new()
+  for move in moves {
+    if move is some(push) { motor.push(push) } else { motor.tick() }
+  }
+
+  motor.come_to_rest()
+  expect motor.position == motor.hook() * steps_per_hook
+}

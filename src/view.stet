@@ -1,0 +1,26 @@
+// What the screen shows, and what each key does.
+import extra/term_ui as ui
+import extra/tui { Frame }
+import ./game { Game }
+import ./rail_view
+import ./stage
+
+const tick_time = 50ms
+
+// This runs again after every key or timer, so the state changes only inside a handler.
+pub fn show(edit game: Game) {
+  if ui.every("tick", tick_time) { game.tick() }
+  if ui.is_pressed(:left) { game.spin(:nudge_back) }
+  if ui.is_pressed(:right) { game.spin(:nudge_on) }
+  if ui.is_pressed(:down) { game.spin(:shove_back) }
+  if ui.is_pressed(:up) { game.spin(:shove_on) }
+  if ui.is_pressed(:char('q')) { ui.quit() }
+
+  ui.canvas((edit screen) => {
+    var frame = Frame.new((stage.width, stage.height))
+    rail_view.draw(edit frame, game)
+    left = max(screen.columns - stage.width, 0) / 2
+    top = max(screen.rows - stage.height, 0) / 2
+    screen.put_frame(left, top, frame)
+  })
+}

@@ -1,0 +1,40 @@
+// A Session runs the view with no terminal.
+
+const left = "\x1b[D"
+const right = "\x1b[C"
+const up = "\x1b[A"
+const down = "\x1b[B"
+
+type Player { game: Game, session: ui.Session }
+
+fn Player.new(seed: u32) -> Player {
+  var player = Player { game: Game.new(seed), session: ui.Session.new((80, 24)) }
+  _ = player.screen()
+  player
+}
+
+fn Player.screen(edit self) -> Text {
+  edit game = @game
+  @session.render((edit provider) => with ui.View = edit provider { show(edit game) }).text()
+}
+
+fn Player.press(edit self, keys: Str) {
+  @session.send_keys(keys)
+  _ = @screen()
+}
+
+fn Player.wait(edit self, time: Duration) {
+  for _ in 0..time.ms() / tick_time.ms() {
+    @session.advance(tick_time)
+    _ = @screen()
+  }
+}
+
+test "the arrows spin the rail" {
+  var player = Player.new(1)
+  expect player.screen().contains(" 36 ━━━━━ 01 ━━━━━ 02 ")
+  player.press("{right}{up}{up}{left}{down}")
+  player.wait(1s)
+  expect player.game.motor.hook() == 5
+  expect player.screen().contains(" 10 ") and not player.screen().contains(" 36 ")
+}
