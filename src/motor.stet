@@ -49,3 +49,9 @@ pub fn Motor.tick(edit self) {
   @position = (@position + steps).floor_mod(steps_per_turn)
   @travel -= steps
 }
+
+// Forgets any pushes, and settles on the nearest hook.
+pub fn Motor.brake(edit self) {
+  past_hook = @position % steps_per_hook
+  @travel = if past_hook <= steps_per_hook / 2 { -past_hook } else { steps_per_hook - past_hook }
+}

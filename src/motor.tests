@@ -31,3 +31,13 @@ test "the rail comes to rest on a hook" (moves: List<Push?>) {
   motor.come_to_rest()
   expect motor.position == motor.hook() * steps_per_hook
 }
+
+test "braking keeps the hook that's at the pointer" {
+  var motor = Motor.new()
+  motor.push(each(Push.all))
+  for _ in 0..each(0..12) { motor.tick() }
+  hook = motor.hook()
+  motor.brake()
+  motor.come_to_rest()
+  expect motor.hook() == hook
+}

@@ -29,7 +29,7 @@ table shade(color: Color) -> u8 {
   :gray  => 247
 }
 
-pub fn coat_style(coat: Coat) -> Style { Style { color: :numbered(shade(coat.color)) } }
+fn coat_style(coat: Coat) -> Style { Style { color: :numbered(shade(coat.color)) } }
 
 pub fn draw(edit frame: Frame, game: Game) {
   frame.put(0, top, "━".repeat(stage.width), brass)
@@ -43,6 +43,17 @@ pub fn draw(edit frame: Frame, game: Game) {
 
   frame.put(pointer_column, top - 1, "▼", strong)
   frame.put(pointer_column, top + 7, "▲", strong)
+  draw_hand(edit frame, game)
+}
+
+fn draw_hand(edit frame: Frame, game: Game) {
+  row = top + 8
+  hook = game.rail.carried()
+    else return put_centered(edit frame, pointer_column, row, "Your hands are empty", faint)
+
+  coat = game.rail.coats[hook]
+  text = " In hand: No. {coats.hook_label(hook)} {coat} "
+  put_centered(edit frame, pointer_column, row, text, Style { ..coat_style(coat), reverse: true })
 }
 
 fn draw_hook(edit frame: Frame, column: Int, game: Game, hook: Hook) {
@@ -50,7 +61,9 @@ fn draw_hook(edit frame: Frame, column: Int, game: Game, hook: Hook) {
   tag_style = Style { ..brass, bold: true, reverse: is_chosen }
   put_centered(edit frame, column, top, " {coats.hook_label(hook)} ", tag_style)
 
-  coat = game.coats[hook]
+  if game.rail.whereabouts[hook] != :on_hook { return frame.put(column, top + 1, "╯", faint) }
+
+  coat = game.rail.coats[hook]
   for row, line in picture(coat.cut) {
     put_centered(edit frame, column, top + 1 + row, line, coat_style(coat))
   }

@@ -14,6 +14,7 @@ pub fn show(edit game: Game) {
   if ui.is_pressed(:right) { game.spin(:nudge_on) }
   if ui.is_pressed(:down) { game.spin(:shove_back) }
   if ui.is_pressed(:up) { game.spin(:shove_on) }
+  if ui.is_pressed(:char(' ')) { game.grab() }
   if ui.is_pressed(:char('q')) { ui.quit() }
 
   ui.canvas((edit screen) => {

@@ -38,3 +38,14 @@ test "the arrows spin the rail" {
   expect player.game.motor.hook() == 5
   expect player.screen().contains(" 10 ") and not player.screen().contains(" 36 ")
 }
+
+test "Space takes the coat at the pointer, and hangs it back" {
+  var player = Player.new(1)
+  player.press(right)
+  player.wait(1s)
+  player.press(" ")
+  expect player.screen().contains("In hand: No. 02 {player.game.rail.coats[1]}")
+  expect player.screen().count("╯") == 1
+  player.press(" ")
+  expect player.screen().contains("Your hands are empty") and player.screen().count("╯") == 0
+}
