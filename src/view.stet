@@ -4,12 +4,11 @@ import extra/tui { Frame }
 import ./game { Game }
 import ./rail_view
 import ./stage
-
-const tick_time = 50ms
+import ./ticks
 
 // This runs again after every key or timer, so the state changes only inside a handler.
 pub fn show(edit game: Game) {
-  if ui.every("tick", tick_time) { game.tick() }
+  if ui.every("tick", ticks.length) { game.tick() }
   if ui.is_pressed(:left) { game.spin(:nudge_back) }
   if ui.is_pressed(:right) { game.spin(:nudge_on) }
   if ui.is_pressed(:down) { game.spin(:shove_back) }

@@ -24,8 +24,8 @@ fn Player.press(edit self, keys: Str) {
 }
 
 fn Player.wait(edit self, time: Duration) {
-  for _ in 0..time.ms() / tick_time.ms() {
-    @session.advance(tick_time)
+  for _ in 0..time.ms() / ticks.length.ms() {
+    @session.advance(ticks.length)
     _ = @screen()
   }
 }

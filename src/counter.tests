@@ -1,0 +1,54 @@
+fn delegate(country: Country, seconds: Int = 60) -> Delegate {
+  Delegate { country, ticket: :numbered(Int(country)), patience: seconds * ticks.per_second }
+}
+
+// Starts with the first three already at the counter.
+fn seated(delegates: [Delegate]) -> Counter {
+  Counter {
+    queue: copy delegates[3..],
+    places: [:taken(delegates[0]), :taken(delegates[1]), :taken(delegates[2])],
+  }
+}
+
+fn Counter.run(edit self, tick_count: Int) -> List<Event> {
+  var events = List<Event>()
+  for _ in 0..tick_count { events.append(@tick()) }
+  events
+}
+
+test "the first three step up in order, and the rest wait without losing patience" {
+  var counter = Counter.new(Country.all[..4].map(country => delegate(country)))
+  _ = counter.run(100)
+  for place in 0..3 { expect counter.at(place)?.country == Country.all[place] }
+  expect counter.queue == [delegate(Country.all[3])]
+}
+
+test "the next in the queue takes the place of whoever was served" {
+  var counter = seated(Country.all[..5].map(country => delegate(country)))
+  counter.send_home(1)
+  expect counter.departures == [Departure { country: Country.all[1], mood: :content }]
+  _ = counter.run(20)
+  expect counter.at(1) is none
+  _ = counter.run(1)
+  expect counter.at(1) == delegate(Country.all[3])
+}
+
+test "a delegate storms off on the tick when their patience runs out" {
+  var counter = seated([delegate(:snubia), delegate(:ennuy, 10), delegate(:pomerell)])
+  expect counter.run(199).is_empty() and counter.at(1) is not none
+  expect counter.run(1) == [:stormed_off(:ennuy)] and counter.at(1) is none
+  expect counter.departures == [Departure { country: :ennuy, mood: :angry }]
+}
+
+test "the wrong coat costs five seconds, which may be the last" {
+  var counter = seated([delegate(:snubia), delegate(:ennuy, 5), delegate(:pomerell)])
+  expect counter.offend(0) is none and counter.at(0) == delegate(:snubia, 55)
+  expect counter.offend(1) == :stormed_off(:ennuy)
+}
+
+test "with no service, everybody leaves angry" {
+  var counter = Counter.new(Country.all.map(country => delegate(country, 10)))
+  _ = counter.run(60 * ticks.per_second)
+  expect counter.is_deserted()
+  expect counter.departures == Country.all.map(country => Departure { country, mood: :angry })
+}
