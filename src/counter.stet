@@ -23,7 +23,7 @@ pub data Departure { country: Country, mood: Mood }
 pub type Occupancy = vacant(Size) | taken(Delegate)
 
 // Something that the attendant would notice.
-pub type Event = stormed_off(Country)
+pub type Event = served(Country) | offended(Country) | stormed_off(Country)
 
 pub type Counter {
   pub readonly queue: List<Delegate>,

@@ -1,6 +1,7 @@
 // What the screen shows, and what each key does.
 import extra/term_ui as ui
 import extra/tui { Frame }
+import ./counter_view
 import ./game { Game }
 import ./rail_view
 import ./stage
@@ -14,10 +15,15 @@ pub fn show(edit game: Game) {
   if ui.is_pressed(:down) { game.spin(:shove_back) }
   if ui.is_pressed(:up) { game.spin(:shove_on) }
   if ui.is_pressed(:char(' ')) { game.grab() }
+  for place, digit in ['1', '2', '3'] {
+    if ui.is_pressed(:char(digit)) { game.serve(place) }
+  }
+
   if ui.is_pressed(:char('q')) { ui.quit() }
 
   ui.canvas((edit screen) => {
     var frame = Frame.new((stage.width, stage.height))
+    counter_view.draw(edit frame, game)
     rail_view.draw(edit frame, game)
     left = max(screen.columns - stage.width, 0) / 2
     top = max(screen.rows - stage.height, 0) / 2

@@ -49,3 +49,25 @@ test "Space takes the coat at the pointer, and hangs it back" {
   player.press(" ")
   expect player.screen().contains("Your hands are empty") and player.screen().count("╯") == 0
 }
+
+test "the counter shows who is waiting, with what ticket and for how long" {
+  var player = Player.new(1)
+  player.wait(2s)
+  for place in 0..3 {
+    delegate = player.game.counter.at(place) else panic("nobody is there")
+    expect player.screen().contains(delegate.country.title)
+    expect player.screen().contains("{delegate.ticket}")
+    expect player.screen().contains("{delegate.patience.ceil_div(20)}s ■")
+  }
+
+  expect player.screen().contains("+7 more")
+}
+
+test "a digit offers the coat in hand at that place" {
+  var player = Player.new(1)
+  player.wait(2s)
+  place = each(0..3)
+  delegate = player.game.counter.at(place) else panic("nobody is there")
+  player.press(" {place + 1}")
+  expect player.screen().contains("not my coat,\" says {delegate.country.title}")
+}

@@ -1,0 +1,92 @@
+// Draws the queue, the delegates at the counter and the latest news.
+import extra/tui { Frame, Style }
+import ./counter { Counter, Delegate, Event, Patience, Place, place_count }
+import ./countries { Country }
+import ./game { Game }
+import ./stage { bad, brass, faint, plain, put_centered, strong }
+import ./ticks
+
+const queue_row = 1
+const figure_row = 7
+const counter_row = 10
+const news_row = 12
+
+const place_width = 26
+const queue_shown = 4
+const queue_spacing = 16
+
+// A full bar is the most patience that anyone has, so that bars can be compared at a glance.
+const bar_width = 12
+const seconds_per_cell = 5
+
+table temper(seconds_left: Int) -> (Str, tui.Color) {
+  0..=5   => ("(>_<)", :red)
+  6..=10  => ("(ò_ó)", :red)
+  11..=20 => ("(¬_¬)", :yellow)
+  else    => ("(•_•)", :green)
+}
+
+fn seconds(patience: Patience) -> Int { patience.ceil_div(ticks.per_second) }
+
+fn country_style(country: Country) -> Style { Style { color: :numbered(country.shade) } }
+
+fn left_edge(place: Place) -> Int { 2 + place * place_width }
+
+pub fn draw(edit frame: Frame, game: Game) {
+  draw_queue(edit frame, game.counter)
+  frame.put(0, counter_row, "▀".repeat(stage.width), Style { color: :numbered(94) })
+  for place in 0..place_count {
+    left = left_edge(place)
+    frame.put(left + 1, counter_row, " {place + 1} ", Style { ..brass, bold: true, reverse: true })
+    if game.counter.at(place) is some(delegate) { draw_delegate(edit frame, left, delegate) }
+  }
+
+  if game.news is some(event) {
+    (text, style) = headline(event)
+    put_centered(edit frame, stage.width / 2, news_row, text, Style { ..style, italic: true })
+  }
+}
+
+fn draw_queue(edit frame: Frame, counter: Counter) {
+  frame.put(
+    1,
+    queue_row,
+    if counter.queue.is_empty() { "Nobody is left in the queue." } else { "Next:" },
+    faint,
+  )
+  for turn, delegate in counter.queue.first_items(queue_shown) {
+    column = 7 + turn * queue_spacing
+    frame.put(column, queue_row, delegate.country.title, country_style(delegate.country))
+    frame.put(column, queue_row + 1, "{seconds(delegate.patience)}s", faint)
+  }
+
+  hidden = counter.queue.size - queue_shown
+  if hidden > 0 {
+    frame.put(7 + queue_shown * queue_spacing, queue_row, "+{hidden} more", faint)
+  }
+}
+
+fn draw_delegate(edit frame: Frame, left: Int, delegate: Delegate) {
+  style = country_style(delegate.country)
+  seconds_left = seconds(delegate.patience)
+  (face, color) = temper(seconds_left)
+  frame.put(left, figure_row, delegate.country.hat, style)
+  frame.put(left, figure_row + 1, face, if color == :red { bad } else { plain })
+  frame.put(left, figure_row + 2, "▟█▼█▙", style)
+
+  column = left + 7
+  frame.put(column, figure_row, delegate.country.title, Style { ..style, bold: true })
+  frame.put(column, figure_row + 2, "{seconds_left}s".pad_start(3), Style { color })
+  frame.put(column + 4, figure_row + 2, "·".repeat(bar_width), faint)
+  bar = "■".repeat(seconds_left.ceil_div(seconds_per_cell))
+  frame.put(column + 4, figure_row + 2, bar, Style { color })
+  frame.put(left, counter_row + 1, " {delegate.ticket} ", Style { ..strong, reverse: true })
+}
+
+fn headline(event: Event) -> (Text, Style) {
+  match event {
+    :served(country) => ("{country.title} buttons up and goes home.", plain)
+    :offended(country) => ("\"That is not my coat,\" says {country.title}, icily.", bad)
+    :stormed_off(country) => ("{country.title} storms off into the rain without a coat!", bad)
+  }
+}
