@@ -1,5 +1,6 @@
 // The delegates' side of the cloakroom: the queue, the three places at the counter, and who has
-// left. This module decides who waits, and for how long.
+// left. This module decides who waits and for how long, who talks, and what comes of it.
+import ./clauses { Clause, Concession, Draft }
 import ./countries { Country }
 import ./rail { Ticket }
 import ./ticks
@@ -11,10 +12,18 @@ const ticks_to_step_up = ticks.per_second
 // A position at the counter, from the left.
 pub type Place = Int where 0 <= it < place_count
 
+// Two neighboring places, named by the one on the left.
+pub type Pair = Int where 0 <= it < place_count - 1
+
 // The ticks that a delegate will still wait at the counter. Nobody is there with none left.
 pub type Patience = Int where it >= 1
 
-pub data Delegate { country: Country, ticket: Ticket, patience: Patience }
+pub data Delegate {
+  country: Country,
+  ticket: Ticket,
+  patience: Patience,
+  concession: Concession? = none,
+}
 
 pub type Mood = content | angry
 pub data Departure { country: Country, mood: Mood }
@@ -22,13 +31,16 @@ pub data Departure { country: Country, mood: Mood }
 // A vacant place holds the ticks until the next delegate steps up to it.
 pub type Occupancy = vacant(Size) | taken(Delegate)
 
+pub type Conversation = negotiation(Pair, Clause)
+
 // Something that the attendant would notice.
-pub type Event = served(Country) | offended(Country) | stormed_off(Country)
+pub type Event = served(Country) | offended(Country) | stormed_off(Country) | settled(Clause)
 
 pub type Counter {
   pub readonly queue: List<Delegate>,
   pub readonly places: [Occupancy; place_count],
   pub readonly departures: List<Departure> = [],
+  pub readonly drafts: Map<Clause, Draft> = Map(),
 }
 
 pub fn Counter.new(take queue: List<Delegate>) -> Counter {
@@ -43,8 +55,30 @@ pub fn Counter.is_deserted(self) -> Bool {
   @queue.is_empty() and @places.all(occupancy => occupancy is :vacant(_))
 }
 
+pub fn Counter.progress(self, clause: Clause) -> Size { @drafts.get(clause)?.progress else 0 }
+
+pub fn Counter.is_settled(self, clause: Clause) -> Bool {
+  @drafts.get(clause) is some(draft) and draft.is_settled()
+}
+
+// A clause is lost once either half has left the building.
+pub fn Counter.is_lost(self, clause: Clause) -> Bool {
+  queuing = @queue.count(delegate => delegate.concession?.clause == clause)
+  waiting =
+    @places.count(place => place is :taken(delegate) and delegate.concession?.clause == clause)
+  not @is_settled(clause) and queuing + waiting < 2
+}
+
+// Every pair includes the delegate in the middle, so there's one conversation at a time.
+pub fn Counter.conversation(self) -> Conversation? {
+  if @shared_clause(0) is some(clause) { return :negotiation(0, clause) }
+  if @shared_clause(1) is some(clause) { return :negotiation(1, clause) }
+  none
+}
+
 pub fn Counter.tick(edit self) -> List<Event> {
   var events = List<Event>()
+  if @converse() is some(event) { events.push(event) }
   for place in 0..place_count {
     if @wait(place) is some(event) { events.push(event) }
   }
@@ -58,6 +92,33 @@ pub fn Counter.send_home(edit self, place: Place) { @leave(place, :content) }
 // The delegate at this place has been offered someone else's coat.
 pub fn Counter.offend(edit self, place: Place) -> Event? {
   @wear_patience(place, wrong_coat_penalty)
+}
+
+// Returns the clause of which these neighbors hold a half each.
+fn Counter.shared_clause(self, pair: Pair) -> Clause? {
+  left = try @at(pair)?.concession
+  right = try @at(pair + 1)?.concession
+  if left.clause == right.clause and left.half != right.half { left.clause } else { none }
+}
+
+// One tick of conversation passes.
+fn Counter.converse(edit self) -> Event? {
+  match try @conversation() {
+    :negotiation(pair, clause) => @negotiate(pair, clause)
+  }
+}
+
+fn Counter.negotiate(edit self, pair: Pair, clause: Clause) -> Event? {
+  left = try @at(pair)
+  right = try @at(pair + 1)
+  (first, second) = if left.concession?.half == :first { (left, right) } else { (right, left) }
+  progress = @progress(clause) + 1
+  @drafts[clause] = Draft { clause, progress, first: first.country, second: second.country }
+  if not @is_settled(clause) { return none }
+
+  @places[pair] = :taken(Delegate { ..left, concession: none })
+  @places[pair + 1] = :taken(Delegate { ..right, concession: none })
+  :settled(clause)
 }
 
 // One tick passes at this place.

@@ -52,3 +52,42 @@ test "with no service, everybody leaves angry" {
   expect counter.is_deserted()
   expect counter.departures == Country.all.map(country => Departure { country, mood: :angry })
 }
+
+fn holder(country: Country, clause: Clause, half: clauses.Half, seconds: Int = 60) -> Delegate {
+  Delegate { ..delegate(country, seconds), concession: Concession { clause, half } }
+}
+
+test "neighbors who hold both halves settle the clause in eight seconds" {
+  two = [holder(:snubia, :moon, :second), holder(:ennuy, :moon, :first)]
+  var counter = seated(each(two + [delegate(:pomerell)], [delegate(:pomerell)] + two))
+  expect counter.run(159).is_empty() and not counter.is_settled(:moon)
+  expect counter.run(1) == [:settled(:moon)] and not counter.is_lost(:moon)
+  expect counter.drafts.get(:moon)
+    == Draft { clause: :moon, progress: 160, first: :ennuy, second: :snubia }
+  for place in 0..3 { expect counter.at(place)?.concession is none }
+}
+
+test "two halves get nowhere across an empty place" {
+  var counter =
+    seated([holder(:snubia, :moon, :first), delegate(:pomerell), holder(:ennuy, :moon, :second)])
+  counter.send_home(1)
+  _ = counter.run(400)
+  expect counter.progress(:moon) == 0 and not counter.is_lost(:moon)
+}
+
+test "a clause stops where it was when a negotiator leaves" {
+  var counter =
+    seated([holder(:snubia, :moon, :first, 3), holder(:ennuy, :moon, :second), delegate(:pomerell)])
+  _ = counter.run(30)
+  is_served = each(true, false)
+  if is_served { counter.send_home(0) }
+  _ = counter.run(400)
+  expect counter.progress(:moon) == if is_served { 30 } else { 60 }
+  expect counter.is_lost(:moon)
+}
+
+test "a negotiator's last tick of patience still counts" {
+  var counter =
+    seated([holder(:snubia, :moon, :first, 8), holder(:ennuy, :moon, :second), delegate(:pomerell)])
+  expect counter.run(160) == [:settled(:moon), :stormed_off(:snubia)]
+}

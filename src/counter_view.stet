@@ -3,7 +3,7 @@ import extra/tui { Frame, Style }
 import ./counter { Counter, Delegate, Event, Patience, Place, place_count }
 import ./countries { Country }
 import ./game { Game }
-import ./stage { bad, brass, faint, plain, put_centered, strong }
+import ./stage { bad, brass, faint, good, plain, put_centered, strong }
 import ./ticks
 
 const queue_row = 1
@@ -88,5 +88,6 @@ fn headline(event: Event) -> (Text, Style) {
     :served(country) => ("{country.title} buttons up and goes home.", plain)
     :offended(country) => ("\"That is not my coat,\" says {country.title}, icily.", bad)
     :stormed_off(country) => ("{country.title} storms off into the rain without a coat!", bad)
+    :settled(clause) => ("A handshake! The {clause.title} clause is settled.", good)
   }
 }

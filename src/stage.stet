@@ -7,6 +7,7 @@ pub const height = 24
 pub const plain = Style {}
 pub const strong = Style { bold: true }
 pub const faint = Style { dim: true }
+pub const good = Style { color: :green }
 pub const bad = Style { color: :red }
 pub const brass = Style { color: :numbered(178) }
 
