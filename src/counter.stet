@@ -7,6 +7,7 @@ import ./ticks
 
 pub const place_count = 3
 pub const wrong_coat_penalty = 5 * ticks.per_second
+pub const ticks_to_swap = 5 * ticks.per_second
 const ticks_to_step_up = ticks.per_second
 
 // A position at the counter, from the left.
@@ -31,16 +32,23 @@ pub data Departure { country: Country, mood: Mood }
 // A vacant place holds the ticks until the next delegate steps up to it.
 pub type Occupancy = vacant(Size) | taken(Delegate)
 
-pub type Conversation = negotiation(Pair, Clause)
+pub type Conversation = negotiation(Pair, Clause) | small_talk(Pair)
 
 // Something that the attendant would notice.
-pub type Event = served(Country) | offended(Country) | stormed_off(Country) | settled(Clause)
+pub type Event =
+  | served(Country)
+  | offended(Country)
+  | stormed_off(Country)
+  | settled(Clause)
+  | swapped(Country, Country)
 
 pub type Counter {
   pub readonly queue: List<Delegate>,
   pub readonly places: [Occupancy; place_count],
   pub readonly departures: List<Departure> = [],
   pub readonly drafts: Map<Clause, Draft> = Map(),
+  // The ticks that each pair of present neighbors has spent on small talk.
+  pub readonly small_talk: [Size; place_count - 1] = [0, 0],
 }
 
 pub fn Counter.new(take queue: List<Delegate>) -> Counter {
@@ -73,7 +81,10 @@ pub fn Counter.is_lost(self, clause: Clause) -> Bool {
 pub fn Counter.conversation(self) -> Conversation? {
   if @shared_clause(0) is some(clause) { return :negotiation(0, clause) }
   if @shared_clause(1) is some(clause) { return :negotiation(1, clause) }
-  none
+
+  // Small talk that has begun isn't interrupted by more of it.
+  if @can_swap(1) and @small_talk[1] > @small_talk[0] { return :small_talk(1) }
+  if @can_swap(0) { :small_talk(0) } else if @can_swap(1) { :small_talk(1) } else { none }
 }
 
 pub fn Counter.tick(edit self) -> List<Event> {
@@ -101,10 +112,19 @@ fn Counter.shared_clause(self, pair: Pair) -> Clause? {
   if left.clause == right.clause and left.half != right.half { left.clause } else { none }
 }
 
+// The same two neighbors swap only once, or a concession would go back and forth for ever.
+fn Counter.can_swap(self, pair: Pair) -> Bool {
+  left = @at(pair) else return false
+  right = @at(pair + 1) else return false
+  @small_talk[pair] < ticks_to_swap
+    and (left.concession is not none or right.concession is not none)
+}
+
 // One tick of conversation passes.
 fn Counter.converse(edit self) -> Event? {
   match try @conversation() {
     :negotiation(pair, clause) => @negotiate(pair, clause)
+    :small_talk(pair) => @chat(pair)
   }
 }
 
@@ -119,6 +139,17 @@ fn Counter.negotiate(edit self, pair: Pair, clause: Clause) -> Event? {
   @places[pair] = :taken(Delegate { ..left, concession: none })
   @places[pair + 1] = :taken(Delegate { ..right, concession: none })
   :settled(clause)
+}
+
+fn Counter.chat(edit self, pair: Pair) -> Event? {
+  left = try @at(pair)
+  right = try @at(pair + 1)
+  @small_talk[pair] += 1
+  if @small_talk[pair] < ticks_to_swap { return none }
+
+  @places[pair] = :taken(Delegate { ..left, concession: right.concession })
+  @places[pair + 1] = :taken(Delegate { ..right, concession: left.concession })
+  :swapped(left.country, right.country)
 }
 
 // One tick passes at this place.
@@ -148,4 +179,8 @@ fn Counter.leave(edit self, place: Place, mood: Mood) {
   delegate = @at(place) else return
   @departures.push(Departure { country: delegate.country, mood })
   @places[place] = :vacant(ticks_to_step_up)
+
+  // Whoever comes next starts afresh with the neighbors.
+  if place > 0 { @small_talk[place - 1] = 0 }
+  if place < place_count - 1 { @small_talk[place] = 0 }
 }

@@ -91,3 +91,51 @@ test "a negotiator's last tick of patience still counts" {
     seated([holder(:snubia, :moon, :first, 8), holder(:ennuy, :moon, :second), delegate(:pomerell)])
   expect counter.run(160) == [:settled(:moon), :stormed_off(:snubia)]
 }
+
+fn Counter.clauses_held(self) -> List<Clause?> {
+  List.filled_by(3, place => @at(place)?.concession?.clause)
+}
+
+test "small talk swaps concessions when it finishes, and only once" {
+  var counter =
+    seated([holder(:snubia, :moon, :first), holder(:ennuy, :navy, :first), delegate(:pomerell)])
+  counter.send_home(2)
+  expect counter.run(99).is_empty() and counter.clauses_held() == [:moon, :navy, none]
+  expect counter.run(1) == [:swapped(:snubia, :ennuy)]
+  expect counter.run(400).is_empty() and counter.clauses_held() == [:navy, :moon, none]
+}
+
+test "small talk that's cut short passes nothing, and a newcomer starts from the beginning" {
+  var counter = seated([
+    holder(:snubia, :moon, :first),
+    delegate(:ennuy),
+    delegate(:pomerell),
+    delegate(:bravado),
+  ])
+  _ = counter.run(99)
+  counter.send_home(1)
+  expect counter.run(21 + 99).is_empty() and counter.clauses_held() == [:moon, none, none]
+  expect counter.run(1) == [:swapped(:snubia, :bravado)]
+}
+
+test "the delegate in the middle can carry a half to where it's needed" {
+  var counter =
+    seated([holder(:snubia, :moon, :first), delegate(:ennuy), holder(:pomerell, :moon, :second)])
+  expect counter.run(100 + 160) == [:swapped(:snubia, :ennuy), :settled(:moon)]
+  expect counter.drafts.get(:moon)?.first == :ennuy
+}
+
+test "a clause interrupts small talk, and other small talk doesn't" {
+  newcomer = holder(:bravado, each(Clause.moon, Clause.navy), :second)
+  var counter =
+    seated([delegate(:snubia), holder(:ennuy, :moon, :first), delegate(:pomerell), newcomer])
+  counter.send_home(0)
+  _ = counter.run(30)
+  expect counter.at(0)?.country == :bravado
+  expect counter.conversation()
+    == if newcomer.concession?.clause == :moon {
+      Conversation.negotiation(0, :moon)
+    } else {
+      Conversation.small_talk(1)
+    }
+}

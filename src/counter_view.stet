@@ -89,5 +89,6 @@ fn headline(event: Event) -> (Text, Style) {
     :offended(country) => ("\"That is not my coat,\" says {country.title}, icily.", bad)
     :stormed_off(country) => ("{country.title} storms off into the rain without a coat!", bad)
     :settled(clause) => ("A handshake! The {clause.title} clause is settled.", good)
+    :swapped(left, right) => ("{left.title} and {right.title} have swapped what they hold.", plain)
   }
 }
