@@ -43,6 +43,8 @@ pub type Event =
   | swapped(Country, Country)
 
 pub type Counter {
+  // The clauses, in the order that their first halves arrive.
+  pub readonly agenda: List<Clause> = [],
   pub readonly queue: List<Delegate>,
   pub readonly places: [Occupancy; place_count],
   pub readonly departures: List<Departure> = [],
@@ -52,7 +54,16 @@ pub type Counter {
 }
 
 pub fn Counter.new(take queue: List<Delegate>) -> Counter {
-  Counter { queue, places: [:vacant(0), :vacant(ticks_to_step_up / 2), :vacant(ticks_to_step_up)] }
+  var agenda = List<Clause>()
+  for delegate in queue {
+    if delegate.concession is some(concession) { agenda.push_unique(concession.clause) }
+  }
+
+  Counter {
+    agenda,
+    queue,
+    places: [:vacant(0), :vacant(ticks_to_step_up / 2), :vacant(ticks_to_step_up)],
+  }
 }
 
 pub fn Counter.at(self, place: Place) -> Delegate? {

@@ -32,13 +32,18 @@ fn country_style(country: Country) -> Style { Style { color: :numbered(country.s
 
 fn left_edge(place: Place) -> Int { 2 + place * place_width }
 
+pub fn face_column(place: Place) -> Int { left_edge(place) + 2 }
+
 pub fn draw(edit frame: Frame, game: Game) {
   draw_queue(edit frame, game.counter)
   frame.put(0, counter_row, "▀".repeat(stage.width), Style { color: :numbered(94) })
   for place in 0..place_count {
     left = left_edge(place)
     frame.put(left + 1, counter_row, " {place + 1} ", Style { ..brass, bold: true, reverse: true })
-    if game.counter.at(place) is some(delegate) { draw_delegate(edit frame, left, delegate) }
+    if game.counter.at(place) is some(delegate) {
+      draw_delegate(edit frame, left, delegate)
+      draw_concession(edit frame, left + 7, figure_row + 1, game.counter, delegate)
+    }
   }
 
   if game.news is some(event) {
@@ -51,18 +56,19 @@ fn draw_queue(edit frame: Frame, counter: Counter) {
   frame.put(
     1,
     queue_row,
-    if counter.queue.is_empty() { "Nobody is left in the queue." } else { "Next:" },
+    if counter.queue.is_empty() { "Nobody is left in the queue." } else { "Queue" },
     faint,
   )
   for turn, delegate in counter.queue.first_items(queue_shown) {
-    column = 7 + turn * queue_spacing
+    column = 9 + turn * queue_spacing
     frame.put(column, queue_row, delegate.country.title, country_style(delegate.country))
     frame.put(column, queue_row + 1, "{seconds(delegate.patience)}s", faint)
+    draw_concession(edit frame, column + 4, queue_row + 1, counter, delegate)
   }
 
   hidden = counter.queue.size - queue_shown
   if hidden > 0 {
-    frame.put(7 + queue_shown * queue_spacing, queue_row, "+{hidden} more", faint)
+    frame.put(9 + queue_shown * queue_spacing, queue_row, "+{hidden}", faint)
   }
 }
 
@@ -81,6 +87,21 @@ fn draw_delegate(edit frame: Frame, left: Int, delegate: Delegate) {
   bar = "■".repeat(seconds_left.ceil_div(seconds_per_cell))
   frame.put(column + 4, figure_row + 2, bar, Style { color })
   frame.put(left, counter_row + 1, " {delegate.ticket} ", Style { ..strong, reverse: true })
+}
+
+fn draw_concession(edit frame: Frame, column: Int, row: Int, counter: Counter, delegate: Delegate) {
+  concession = delegate.concession else return frame.put(column, row, "nothing", faint)
+  mark = if concession.half == :first { "◐" } else { "◑" }
+  (text, style) = if counter.is_lost(concession.clause) {
+    ("✗ {concession.clause.title}", Style { dim: true, strike: true })
+  } else {
+    (
+      "{mark} {concession.clause.title}",
+      Style { ..stage.clause_style(counter.agenda, concession.clause), bold: true },
+    )
+  }
+
+  frame.put(column, row, text, style)
 }
 
 fn headline(event: Event) -> (Text, Style) {

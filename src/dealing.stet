@@ -1,11 +1,14 @@
-// Deals a summit: who is in the queue, with what ticket and how much patience.
+// Deals a summit: who is in the queue, with what ticket, what concession and how much
+// patience.
 import random
+import ./clauses { Clause, Concession }
 import ./coats { Hook, hook_count }
 import ./counter { Counter, Delegate }
 import ./countries { Country }
 import ./rail { Rail }
 import ./ticks
 
+pub const clause_count = 6
 const patience_in_seconds = [25, 30, 35, 40, 50, 60]
 
 // The first few tickets are clean, so that a new player can find their feet.
@@ -18,6 +21,8 @@ pub fn deal(edit rng: random.Rng, rail: Rail) -> Counter {
   var hooks: List<Hook> = List.filled_by(hook_count, hook => hook)
   rng.shuffle(edit hooks)
 
+  concessions = deal_concessions(edit rng, countries.size)
+
   var queue = List<Delegate>()
   for turn, country in countries {
     is_smudged = turn >= clean_tickets and rng.chance(chance_of_smudge)
@@ -26,8 +31,30 @@ pub fn deal(edit rng: random.Rng, rail: Rail) -> Counter {
       country,
       ticket: rail.ticket_for(hooks[turn], is_smudged),
       patience: seconds * ticks.per_second,
+      concession: concessions[turn],
     })
   }
 
   Counter.new(queue)
+}
+
+// Returns what each delegate holds, in the order of the queue. Two places can be given to halves
+// that wait for their partners, but a third would block the counter, so there's never a third.
+fn deal_concessions(edit rng: random.Rng, delegate_count: Size) -> List<Concession?> {
+  var dealt = List<Concession?>(), owed = List<Concession>()
+  for clause in rng.sample(Clause.all, clause_count) {
+    if owed.size == 2 { dealt.push(owed.remove(rng.below(2))) }
+
+    var halves: List<Concession> = clauses.Half.all.map(half => Concession { clause, half })
+    rng.shuffle(edit halves)
+    dealt.push(halves[0])
+    owed.push(halves[1])
+  }
+
+  rng.shuffle(edit owed)
+  for half in owed { dealt.push(half) }
+
+  // The rest come empty-handed, but not at either end, where they'd make no difference.
+  while dealt.size < delegate_count { dealt.insert(rng.between(3, dealt.size - 1), none) }
+  dealt
 }

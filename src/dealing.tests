@@ -14,3 +14,19 @@ test "every country comes once, with a ticket for a coat of its own" (seed: u32)
     expect claimed.size == before + 1
   }
 }
+
+test "both halves of six clauses are dealt, with no more than two clauses open" (seed: u32) {
+  var rng = random.new(seed)
+  rail = Rail.new(edit rng)
+  counter = deal(edit rng, rail)
+  held = counter.queue.filter_map(delegate => delegate.concession)
+  expect counter.agenda.size == 6 and held.size == 12
+  for clause in counter.agenda {
+    for half in clauses.Half.all { expect held.has(Concession { clause, half }) }
+  }
+
+  for end in 0..held.size {
+    open = counter.agenda.count(clause => held[..end].count(half => half.clause == clause) == 1)
+    expect open <= 2
+  }
+}

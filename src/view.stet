@@ -5,6 +5,7 @@ import ./counter_view
 import ./game { Game }
 import ./rail_view
 import ./stage
+import ./talk_view
 import ./ticks
 
 // This runs again after every key or timer, so the state changes only inside a handler.
@@ -24,6 +25,7 @@ pub fn show(edit game: Game) {
   ui.canvas((edit screen) => {
     var frame = Frame.new((stage.width, stage.height))
     counter_view.draw(edit frame, game)
+    talk_view.draw(edit frame, game.counter)
     rail_view.draw(edit frame, game)
     left = max(screen.columns - stage.width, 0) / 2
     top = max(screen.rows - stage.height, 0) / 2

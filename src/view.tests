@@ -45,9 +45,9 @@ test "Space takes the coat at the pointer, and hangs it back" {
   player.wait(1s)
   player.press(" ")
   expect player.screen().contains("In hand: No. 02 {player.game.rail.coats[1]}")
-  expect player.screen().count("╯") == 1
+  expect player.screen().count(" ╯ ") == 1
   player.press(" ")
-  expect player.screen().contains("Your hands are empty") and player.screen().count("╯") == 0
+  expect player.screen().contains("Your hands are empty") and player.screen().count(" ╯ ") == 0
 }
 
 test "the counter shows who is waiting, with what ticket and for how long" {
@@ -60,7 +60,7 @@ test "the counter shows who is waiting, with what ticket and for how long" {
     expect player.screen().contains("{delegate.patience.ceil_div(20)}s ■")
   }
 
-  expect player.screen().contains("+7 more")
+  expect player.screen().contains("+7")
 }
 
 test "a digit offers the coat in hand at that place" {
@@ -70,4 +70,17 @@ test "a digit offers the coat in hand at that place" {
   delegate = player.game.counter.at(place) else panic("nobody is there")
   player.press(" {place + 1}")
   expect player.screen().contains("not my coat,\" says {delegate.country.title}")
+}
+
+test "the first three delegates talk, and settle a clause if they're left alone" {
+  var player = Player.new(1), seen = ""
+  for _ in 0..20 {
+    player.wait(1s)
+    seen.add(player.screen())
+  }
+
+  clause = player.game.counter.drafts.keys()[0]
+  expect seen.contains("◐ {clause.title}") and seen.contains("◑ {clause.title}")
+  expect seen.contains("Small talk") and seen.contains("Settling the {clause.title} clause")
+  expect seen.contains(clause.first) and player.screen().contains("✓ {clause.title}")
 }
