@@ -8,9 +8,11 @@ const steps_per_turn = hook_count * steps_per_hook
 const min_speed = 2
 const max_speed = 5
 
-// A key that's held repeats faster than the rail can turn. Keeping only a few pushes lets the rail
-// stop soon after the key is released.
-const max_stored_pushes = 3
+// A key that's held repeats faster than the rail can turn. Keeping only a few of those pushes
+// lets the rail stop soon after the key is released. Pushes that are further apart are taps, and
+// all of them count.
+const max_stored_repeats = 3
+const ticks_between_taps = 3
 
 pub table Push | hooks: Int {
   nudge_back   | -1
@@ -23,6 +25,8 @@ pub type Motor {
   pub readonly position: Int = 0,
   // The steps that are still to go, which are negative for going back.
   travel: Int = 0,
+  // The ticks for which another push would be taken for a held key.
+  repeat_window: Size = 0,
 }
   claim 0 <= @position < steps_per_turn
   // The rail always comes to rest with a hook at the pointer.
@@ -39,7 +43,9 @@ pub fn Motor.hook(self) -> Hook {
 
 pub fn Motor.push(edit self, push: Push) {
   steps = push.hooks * steps_per_hook
-  if (@travel + steps) / steps < max_stored_pushes + 1 { @travel += steps }
+  is_surplus = @repeat_window > 0 and @travel / steps >= max_stored_repeats
+  if not is_surplus { @travel += steps }
+  @repeat_window = ticks_between_taps
 }
 
 pub fn Motor.tick(edit self) {
@@ -48,6 +54,7 @@ pub fn Motor.tick(edit self) {
   steps = if @travel < 0 { -speed } else { speed }
   @position = (@position + steps).floor_mod(steps_per_turn)
   @travel -= steps
+  if @repeat_window > 0 { @repeat_window -= 1 }
 }
 
 // Forgets any pushes, and settles on the nearest hook.

@@ -22,6 +22,17 @@ test "a held key doesn't wind the rail up" {
   expect hook_after(List.filled(50, Push.shove_back)) == 21
 }
 
+test "every tap counts, even while the rail is catching up" (taps: List<Push>) {
+  var motor = Motor.new()
+  for push in [Push.shove_on, Push.shove_on, Push.nudge_on] + taps {
+    motor.push(push)
+    for _ in 0..3 { motor.tick() }
+  }
+
+  motor.come_to_rest()
+  expect motor.hook() == (11 + taps.sum(push => push.hooks)).floor_mod(36)
+}
+
 test "the rail comes to rest on a hook" (moves: List<Push?>) {
   var motor = Motor.new()
   for move in moves {
