@@ -80,6 +80,13 @@ pub fn Counter.is_settled(self, clause: Clause) -> Bool {
   @drafts.get(clause) is some(draft) and draft.is_settled()
 }
 
+// The best that can be done: every clause is settled, and everybody has gone home content.
+pub fn Counter.is_triumph(self) -> Bool {
+  @is_deserted()
+    and @agenda.all(clause => @is_settled(clause))
+    and @departures.all(departure => departure.mood == :content)
+}
+
 // A clause is lost once either half has left the building.
 pub fn Counter.is_lost(self, clause: Clause) -> Bool {
   queuing = @queue.count(delegate => delegate.concession?.clause == clause)

@@ -16,7 +16,7 @@ const queue_shown = 4
 const queue_spacing = 16
 
 // A full bar is the most patience that anyone has, so that bars can be compared at a glance.
-const bar_width = 12
+const bar_width = 14
 const seconds_per_cell = 5
 
 table temper(seconds_left: Int) -> (Str, tui.Color) {

@@ -6,16 +6,25 @@ import ./coats { Hook, hook_count }
 import ./counter { Counter, Delegate }
 import ./countries { Country }
 import ./rail { Rail }
+import ./rehearsal
 import ./ticks
 
 pub const clause_count = 6
-const patience_in_seconds = [25, 30, 35, 40, 50, 60]
+const patience_in_seconds = [30, 40, 45, 50, 60, 70]
 
 // The first few tickets are clean, so that a new player can find their feet.
 const clean_tickets = 4
 const chance_of_smudge = 0.5
 
+// About one shuffle in three gets through its rehearsal.
 pub fn deal(edit rng: random.Rng, rail: Rail) -> Counter {
+  loop {
+    counter = shuffled(edit rng, rail)
+    if rehearsal.succeeds_with(counter) { return counter }
+  }
+}
+
+fn shuffled(edit rng: random.Rng, rail: Rail) -> Counter {
   var countries: List<Country> = copy Country.all
   rng.shuffle(edit countries)
   var hooks: List<Hook> = List.filled_by(hook_count, hook => hook)

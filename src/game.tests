@@ -1,15 +1,34 @@
+import ./rehearsal
+
 fn Game.run(edit self, tick_count: Int) {
   for _ in 0..tick_count { @tick() }
 }
 
-fn Game.fetch_coat_of(edit self, place: Place) {
+// Spins the short way round to the coat for this place and takes it, at four keys a second. Returns
+// the ticks that this took.
+fn Game.fetch_by_hand(edit self, place: Place) -> Int {
   delegate = @counter.at(place) else panic("nobody is there")
-  while not delegate.ticket.matches(@motor.hook(), @rail.coats[@motor.hook()]) {
-    @spin(:nudge_on)
-    while not @motor.is_still() { @motor.tick() }
+  var elapsed = 0
+  for hook, coat in copy @rail.coats {
+    if not delegate.ticket.matches(hook, coat) or @rail.carried() == hook { continue }
+    var gap = (hook - @motor.hook() + 18).floor_mod(36) - 18
+    while gap != 0 {
+      push = Push.all.min_by(push => (gap - push.hooks).abs()) else panic("there are pushes")
+      @spin(push)
+      gap -= push.hooks
+      @run(5)
+      elapsed += 5
+    }
+
+    while not @motor.is_still() {
+      @tick()
+      elapsed += 1
+    }
+
+    @grab()
   }
 
-  @grab()
+  elapsed
 }
 
 fn opened() -> Game {
@@ -20,7 +39,7 @@ fn opened() -> Game {
 
 test "the right coat sends a delegate home content" {
   var game = opened()
-  game.fetch_coat_of(2)
+  _ = game.fetch_by_hand(2)
   game.serve(2)
   expect game.counter.at(2) is none and game.rail.carried() is none
   expect game.counter.departures.map(departure => departure.mood) == [:content]
@@ -28,7 +47,7 @@ test "the right coat sends a delegate home content" {
 
 test "the wrong coat is refused, and stays in hand" {
   var game = opened()
-  game.fetch_coat_of(2)
+  _ = game.fetch_by_hand(2)
   before = copy game
   game.serve(0)
   expect game.rail == before.rail and game.news is some(:offended(_))
@@ -51,4 +70,43 @@ test "whoever storms off leaves their coat on its hook" {
   var game = Game.new(1)
   while not game.counter.is_deserted() { game.tick() }
   expect game.rail == Game.new(1).rail
+}
+
+test "any summit can be won on the real rail, with two seconds to think about each coat" (
+  seed: u32,
+) {
+  var game = Game.new(seed)
+  while not game.counter.is_deserted() {
+    place = rehearsal.next_to_leave(game.counter) else {
+      game.tick()
+      continue
+    }
+
+    elapsed = game.fetch_by_hand(place)
+    expect elapsed <= 60
+    game.run(100 - elapsed)
+    while rehearsal.is_negotiating(game.counter, place) { game.tick() }
+    if rehearsal.can_be_spared(game.counter, place) { game.serve(place) }
+  }
+
+  expect game.counter.drafts.count((_, draft) => draft.is_settled()) == 6
+  expect game.counter.departures.count(departure => departure.mood == :content) == 14
+  expect game.rail.whereabouts.count(place => place == :handed_over) == 14
+}
+
+test "brisk service gets everybody home, and settles nothing" (seed: u32) {
+  var game = Game.new(seed), place = 0
+  while not game.counter.is_deserted() {
+    if game.counter.at(place) is some(delegate) {
+      _ = game.fetch_by_hand(place)
+      game.serve(place)
+      expect game.news == :served(delegate.country)
+    }
+
+    game.tick()
+    place = (place + 1) % 3
+  }
+
+  expect game.counter.departures.count(departure => departure.mood == :content) == 14
+  expect game.counter.agenda.all(clause => game.counter.is_lost(clause))
 }
