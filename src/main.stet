@@ -1,12 +1,13 @@
 // cloakroom [--seed N]
 //
-// Plays one game of Cloakroom Diplomacy on the terminal.
+// Plays one game of Cloakroom Diplomacy on the terminal, and prints the treaty.
 import cli
 import io
 import screen_io { ScreenIo }
 import terminal
 import extra/term_ui as ui
 import ./game { Game }
+import ./treaty
 import ./view
 
 // Fetch coats at a failed summit, and keep the right delegates waiting together.
@@ -40,8 +41,7 @@ fn main() -> u8 {
     return io.report(1, "cloakroom: can't use the terminal: {e}")
   }
 
-  match ending {
-    :quit => 0
-    :interrupted => 130  // as a shell reports Ctrl-C
-  }
+  if ending is :interrupted { return 130 }  // as a shell reports Ctrl-C
+  Console.print(treaty.document(game.counter, seed))
+  0
 }

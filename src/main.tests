@@ -10,18 +10,18 @@ with Env = FakeEnv.new(),
   Stdout, Console = FakeStdout.new(),
   Terminal = FakeTerminal.new()
 
-test "q quits, and the terminal is put back" {
+test "q puts the terminal back, and prints the treaty" {
   // If the q were lost, the program would rightly keep running.
   run_as_written()
   Stdin.after(2s, "q")
   expect main() == 0 and Terminal.mode is :normal
-  expect Stdout.out.contains(" 01 ")
+  expect Stdout.out.contains(" 01 ") and Stdout.out.contains("0 of 6 clauses settled")
 }
 
 test "Ctrl-C isn't a success" {
   run_as_written()
   Stdin.after(1s, "\x03")
-  expect main() == 130
+  expect main() == 130 and not Stdout.out.contains("Article")
 }
 
 test "the terminal is put back after SIGTERM" {

@@ -1,0 +1,90 @@
+import ./clauses { Concession, Half }
+import ./counter { Delegate, Event, Place }
+import ./game { Game }
+
+fn holder(country: Country, clause: Clause, half: Half, patience: Int) -> Delegate {
+  Delegate { country, ticket: :numbered(0), patience, concession: Concession { clause, half } }
+}
+
+test "the treaty has what was settled, what was cut short, and who signed" {
+  var counter = Counter.new([
+    holder(:snubia, :goose, :second, 1000),
+    holder(:ennuy, :goose, :first, 1000),
+    holder(:pomerell, :moon, :first, 300),
+    holder(:bravado, :moon, :second, 1000),
+    holder(:vostrania, :navy, :first, 1000),
+    holder(:quibbland, :navy, :second, 1000),
+  ])
+
+  while not counter.is_settled(:goose) { _ = counter.tick() }
+  counter.send_home(1)
+  while counter.departures.size < 2 { _ = counter.tick() }
+  expect document(counter, 7) == """
+    ==================================================================
+                         THE CLOAKROOM MEMORANDUM
+                               Summit No. 7
+    ==================================================================
+
+    We, the delegates, having nothing better to do while we waited for
+    our coats, have agreed as follows.
+
+    Article 1. Goose
+        Ennuy shall return the goose,
+        and Snubia shall stop calling it Ambassador.
+
+    Article 2. Moon (unfinished, and not binding)
+        Pomerell renounces its claim to the Moon,
+        and Costa Bravado shall sto...
+
+    Article 3. Navy (never discussed)
+
+    Signed, in their coats: Ennuy.
+
+    Stormed off, and refused to sign: Pomerell.
+
+    Still waiting when the shutter came down: Snubia, Costa Bravado,
+    Vostrania, Quibbland.
+
+    ==================================================================
+               1 of 3 clauses settled, 1 of 14 signatures.
+       Fine words, but too few signed them. The pigeons nest in it.
+    ==================================================================
+    """
+}
+
+test "the treaty agrees with what the attendant saw" (seed: u32, services: List<(u8, Place)>) {
+  var counter = Game.new(seed).counter, seen = List<Event>(), signed = List<Country>()
+  for (delay, place) in services {
+    for _ in 0..Int(delay) { seen.append(counter.tick()) }
+    if counter.at(place) is some(delegate) { signed.push(delegate.country) }
+    counter.send_home(place)
+  }
+
+  text = document(counter, seed)
+  expect text.lines().all(line => line.size <= page_width)
+  for clause in counter.agenda {
+    expect text.contains(". {clause.title}\n") == seen.has(:settled(clause))
+    if seen.has(:settled(clause)) {
+      expect text.contains("{clause.first},\n") and text.contains("{clause.second}.\n")
+    }
+  }
+
+  paragraphs = text.split_text("\n\n").map(paragraph => paragraph.replace("\n", " "))
+  for country in Country.all {
+    caption = if signed.has(country) {
+      "Signed"
+    } else if seen.has(:stormed_off(country)) {
+      "Stormed"
+    } else {
+      "Still"
+    }
+
+    lists = paragraphs.filter(
+      paragraph => paragraph.starts_with("S") and paragraph.contains(country.title)
+    )
+    expect lists.size == 1 and lists[0].starts_with(caption)
+  }
+
+  handshakes = seen.count(event => event is :settled(_))
+  expect text.contains(" {handshakes} of 6 clauses settled, {signed.size} of 14 signatures.")
+}
