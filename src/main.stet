@@ -8,7 +8,7 @@ import terminal
 import extra/term_ui as ui
 import ./game { Game }
 import ./treaty
-import ./view
+import ./view { App }
 
 // Fetch coats at a failed summit, and keep the right delegates waiting together.
 data Options {
@@ -21,9 +21,9 @@ Options is cli.Cli { seed as "--seed N" }
 const time_to_stop = 5s
 
 // Takes over the terminal, runs the view until it ends, and then puts the terminal back.
-fn run_on_screen(edit game: Game) -> ui.Ending {
+fn run_on_screen(edit app: App) -> ui.Ending {
   (ending, received) = terminal.full_screen(time_to_stop, screen => with ScreenIo = screen.io() {
-    ui.run(edit game, (edit draft, edit provider) => with ui.View = edit provider {
+    ui.run(edit app, (edit draft, edit provider) => with ui.View = edit provider {
       view.show(edit draft)
     })
   })
@@ -36,12 +36,12 @@ fn run_on_screen(edit game: Game) -> ui.Ending {
 fn main() -> u8 {
   options = cli.read<Options>("cloakroom") catch e { return cli.report(e) }
   seed = options.seed else u32(Random.below(100_000))
-  var game = Game.new(seed)
-  ending = run_on_screen(edit game) catch e {
+  var app = App { game: Game.new(seed) }
+  ending = run_on_screen(edit app) catch e {
     return io.report(1, "cloakroom: can't use the terminal: {e}")
   }
 
   if ending is :interrupted { return 130 }  // as a shell reports Ctrl-C
-  Console.print(treaty.document(game.counter, seed))
+  if app.phase is not :briefing { Console.print(treaty.document(app.game.counter, seed)) }
   0
 }

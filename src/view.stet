@@ -1,6 +1,7 @@
 // What the screen shows, and what each key does.
 import extra/term_ui as ui
 import extra/tui { Frame }
+import ./cards
 import ./counter_view
 import ./game { Game }
 import ./rail_view
@@ -8,8 +9,48 @@ import ./stage
 import ./talk_view
 import ./ticks
 
+pub type Phase = briefing | playing | paused | closed
+
+pub data App { game: Game, phase: Phase = :briefing }
+
 // This runs again after every key or timer, so the state changes only inside a handler.
-pub fn show(edit game: Game) {
+pub fn show(edit app: App) {
+  ui.with_size((columns, rows) => {
+    // Nobody loses patience while the player can't see them.
+    if columns < stage.width or rows < stage.height { return ask_for_room() }
+
+    respond(edit app)
+    ui.canvas((edit screen) => {
+      screen.put_frame((columns - stage.width) / 2, (rows - stage.height) / 2, picture(app))
+    })
+  })
+}
+
+fn ask_for_room() {
+  ui.text(
+    "The cloakroom needs {stage.width} columns and {stage.height} rows. Enlarge the window, or press q to quit."
+  )
+  if ui.is_pressed(:char('q')) { ui.quit() }
+}
+
+fn respond(edit app: App) {
+  match app.phase {
+    :briefing | :paused => {
+      if is_any_pressed([:enter, :char(' '), :char('p'), :escape]) { app.phase = :playing }
+      if ui.is_pressed(:char('q')) { ui.quit() }
+    }
+    :playing => {
+      play(edit app.game)
+
+      // The q is next to the 1 and the 2, so by itself it only pauses.
+      if is_any_pressed([:char('p'), :char('q'), :char('?'), :escape]) { app.phase = :paused }
+      if app.game.counter.is_deserted() { app.phase = :closed }
+    }
+    :closed => if is_any_pressed([:enter, :char('q')]) { ui.quit() }
+  }
+}
+
+fn play(edit game: Game) {
   if ui.every("tick", ticks.length) { game.tick() }
   if ui.is_pressed(:left) { game.spin(:nudge_back) }
   if ui.is_pressed(:right) { game.spin(:nudge_on) }
@@ -19,16 +60,33 @@ pub fn show(edit game: Game) {
   for place, digit in ['1', '2', '3'] {
     if ui.is_pressed(:char(digit)) { game.serve(place) }
   }
+}
 
-  if ui.is_pressed(:char('q')) { ui.quit() }
+fn is_any_pressed(keys: [tui.Key]) -> Bool { keys.any(key => ui.is_pressed(key)) }
 
-  ui.canvas((edit screen) => {
-    var frame = Frame.new((stage.width, stage.height))
-    counter_view.draw(edit frame, game)
-    talk_view.draw(edit frame, game.counter)
-    rail_view.draw(edit frame, game)
-    left = max(screen.columns - stage.width, 0) / 2
-    top = max(screen.rows - stage.height, 0) / 2
-    screen.put_frame(left, top, frame)
-  })
+fn picture(app: App) -> Frame {
+  var frame = Frame.new((stage.width, stage.height))
+  match app.phase {
+    :briefing => cards.draw_briefing(edit frame, "Enter: open the cloakroom    q: quit")
+    :paused => cards.draw_briefing(
+      edit frame,
+      "Paused    Enter: go on    q: close early, and print the treaty",
+    )
+    :playing => {
+      draw_cloakroom(edit frame, app.game)
+      cards.draw_key_reminder(edit frame)
+    }
+    :closed => {
+      draw_cloakroom(edit frame, app.game)
+      cards.draw_closing(edit frame, app.game.counter)
+    }
+  }
+
+  frame
+}
+
+fn draw_cloakroom(edit frame: Frame, game: Game) {
+  counter_view.draw(edit frame, game)
+  talk_view.draw(edit frame, game.counter)
+  rail_view.draw(edit frame, game)
 }

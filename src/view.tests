@@ -5,17 +5,21 @@ const right = "\x1b[C"
 const up = "\x1b[A"
 const down = "\x1b[B"
 
-type Player { game: Game, session: ui.Session }
+type Player { app: App, session: ui.Session }
 
-fn Player.new(seed: u32) -> Player {
-  var player = Player { game: Game.new(seed), session: ui.Session.new((80, 24)) }
+fn Player.new(seed: u32, phase: Phase = :playing) -> Player {
+  var player = Player {
+    app: App { game: Game.new(seed), phase },
+    session: ui.Session.new((80, 24)),
+  }
+
   _ = player.screen()
   player
 }
 
 fn Player.screen(edit self) -> Text {
-  edit game = @game
-  @session.render((edit provider) => with ui.View = edit provider { show(edit game) }).text()
+  edit app = @app
+  @session.render((edit provider) => with ui.View = edit provider { show(edit app) }).text()
 }
 
 fn Player.press(edit self, keys: Str) {
@@ -35,7 +39,7 @@ test "the arrows spin the rail" {
   expect player.screen().contains(" 36 ━━━━━ 01 ━━━━━ 02 ")
   player.press("{right}{up}{up}{left}{down}")
   player.wait(1s)
-  expect player.game.motor.hook() == 5
+  expect player.app.game.motor.hook() == 5
   expect player.screen().contains(" 10 ") and not player.screen().contains(" 36 ")
 }
 
@@ -44,7 +48,7 @@ test "Space takes the coat at the pointer, and hangs it back" {
   player.press(right)
   player.wait(1s)
   player.press(" ")
-  expect player.screen().contains("In hand: No. 02 {player.game.rail.coats[1]}")
+  expect player.screen().contains("In hand: No. 02 {player.app.game.rail.coats[1]}")
   expect player.screen().count(" ╯ ") == 1
   player.press(" ")
   expect player.screen().contains("Your hands are empty") and player.screen().count(" ╯ ") == 0
@@ -54,7 +58,7 @@ test "the counter shows who is waiting, with what ticket and for how long" {
   var player = Player.new(1)
   player.wait(2s)
   for place in 0..3 {
-    delegate = player.game.counter.at(place) else panic("nobody is there")
+    delegate = player.app.game.counter.at(place) else panic("nobody is there")
     expect player.screen().contains(delegate.country.title)
     expect player.screen().contains("{delegate.ticket}")
     expect player.screen().contains("{delegate.patience.ceil_div(20)}s ■")
@@ -67,7 +71,7 @@ test "a digit offers the coat in hand at that place" {
   var player = Player.new(1)
   player.wait(2s)
   place = each(0..3)
-  delegate = player.game.counter.at(place) else panic("nobody is there")
+  delegate = player.app.game.counter.at(place) else panic("nobody is there")
   player.press(" {place + 1}")
   expect player.screen().contains("not my coat,\" says {delegate.country.title}")
 }
@@ -79,8 +83,52 @@ test "the first three delegates talk, and settle a clause if they're left alone"
     seen.add(player.screen())
   }
 
-  clause = player.game.counter.drafts.keys()[0]
+  clause = player.app.game.counter.drafts.keys()[0]
   expect seen.contains("◐ {clause.title}") and seen.contains("◑ {clause.title}")
   expect seen.contains("Small talk") and seen.contains("Settling the {clause.title} clause")
   expect seen.contains(clause.first) and player.screen().contains("✓ {clause.title}")
+}
+
+test "the clock doesn't start until the briefing is dismissed" {
+  var player = Player.new(1, :briefing)
+  player.wait(2s)
+  expect player.screen().contains("open the cloakroom") and player.app.game == Game.new(1)
+  player.press(each("\r", " "))
+  player.wait(2s)
+  expect player.app.game.counter.at(2) is not none and player.app.game.rail.carried() is none
+}
+
+test "a pause stops everything, and hides the rail" {
+  var player = Player.new(1)
+  player.wait(2s)
+  before = copy player.app.game
+  player.press(each("p", "q", "?"))
+  player.press("{right}1")
+  player.wait(2s)
+  expect player.screen().contains("Paused") and not player.screen().contains(" 01 ")
+  expect player.app.game == before and not player.session.has_quit()
+  player.press("p")
+  player.wait(1s)
+  expect player.app.game != before
+}
+
+test "the game waits while the window is too small" {
+  var player = Player.new(1)
+  player.session.resize(each((79, 24), (80, 23)))
+  expect player.screen().contains("Enlarge the window")
+  player.wait(2s)
+  expect player.app.game == Game.new(1)
+  player.session.resize((120, 40))
+  player.wait(2s)
+  expect player.app.game.counter.at(2) is not none and player.screen().contains(" 01 ")
+}
+
+test "when the last delegate has gone, the result stays up until Enter" {
+  var player = Player.new(1)
+  while not player.app.game.counter.is_deserted() { player.app.game.tick() }
+  expect player.screen().contains("0 of 14 signatures")
+  player.press(" 123")
+  expect not player.session.has_quit()
+  player.press("\r")
+  expect player.session.has_quit()
 }

@@ -26,10 +26,15 @@ fn main() {
   :started(child) = exec.start(program, options) else panic("it didn't start")
   terminal = Exec.stream(child, :input) else panic("it has no terminal")
   var screen = tui.Pane.new(80, 24, 0)
+  wait_for(terminal, edit screen, "open the cloakroom")
+  terminal.add("\r".bytes)
   wait_for(terminal, edit screen, " 01 ")
   terminal.add("\x1b[A".bytes)
   wait_for(terminal, edit screen, " 10 ")
-  terminal.add("q".bytes)
+  terminal.add(" ".bytes)
+  wait_for(terminal, edit screen, "In hand")
+  terminal.add("qq".bytes)
+  wait_for(terminal, edit screen, "0 of 6 clauses settled")
 
   // Read to the end, since it can't end while the terminal's buffer is full.
   while tasks.limit_waits(10s, () => terminal.next()) is not none {}

@@ -1,0 +1,57 @@
+// The cards that are shown while the clock is stopped.
+import extra/tui { Frame, Style }
+import ./counter { Counter }
+import ./stage { brass, faint, plain, put_box, put_centered, strong }
+import ./treaty
+
+const middle = stage.width / 2
+const heading = Style { ..brass, bold: true }
+
+const briefing = """
+  The talks have collapsed. The delegates want their coats. You run the
+  cloakroom, and are now the last hope for peace.
+
+  ◐ ◑  Each clause has two halves. Leave their holders SIDE BY SIDE
+       until they settle it. If a half goes home, the clause is lost.
+
+  ◐ →  Other neighbors make small talk, and then SWAP what they hold.
+       Let a tired delegate pass a half on before you serve them.
+
+  >_<  Too slow, and they storm off. Only those who get a coat will sign.
+  """
+
+const controls = [
+  ("← →", "spin the rail by one hook"),
+  ("↓ ↑", "spin it back or on by five"),
+  ("Space", "take the coat at the pointer, or hang it back"),
+  ("1 2 3", "hand it over at that place"),
+]
+
+pub fn draw_briefing(edit frame: Frame, prompt: Str) {
+  put_box(edit frame, 0, 0, stage.width, stage.height, brass)
+  put_centered(edit frame, middle, 2, "C L O A K R O O M   D I P L O M A C Y", heading)
+  for row, line in briefing.lines() { frame.put(4, 4 + row, line, plain) }
+  for row, (keys, action) in controls {
+    frame.put(9, 16 + row, keys, heading)
+    frame.put(17, 16 + row, action, plain)
+  }
+
+  put_centered(edit frame, middle, 21, " {prompt} ", Style { ..strong, reverse: true })
+}
+
+// This covers the deserted counter, and leaves the agenda and the rail in view.
+pub fn draw_closing(edit frame: Frame, counter: Counter) {
+  put_box(edit frame, 0, 1, stage.width, 11, brass)
+  put_centered(edit frame, middle, 3, treaty.title(treaty.settled_count(counter)), heading)
+  put_centered(edit frame, middle, 5, treaty.tally(counter), strong)
+  put_centered(edit frame, middle, 7, treaty.verdict(counter), plain)
+  put_centered(edit frame, middle, 9, " Enter: print the treaty ", Style {
+    ..strong,
+    reverse: true,
+  })
+}
+
+pub fn draw_key_reminder(edit frame: Frame) {
+  keys = "← → one hook    ↓ ↑ five hooks    Space take    1 2 3 serve    p pause, help"
+  put_centered(edit frame, middle, stage.height - 1, keys, faint)
+}
