@@ -39,6 +39,8 @@ pub type Event =
   | served(Country)
   | offended(Country)
   | stormed_off(Country)
+  // Someone has left with a half that was still needed.
+  | lost(Departure, Clause)
   | settled(Clause)
   | swapped(Country, Country)
 
@@ -116,7 +118,7 @@ pub fn Counter.tick(edit self) -> List<Event> {
 }
 
 // The delegate at this place has their coat, and leaves.
-pub fn Counter.send_home(edit self, place: Place) { @leave(place, :content) }
+pub fn Counter.send_home(edit self, place: Place) -> Event? { @leave(place, :content) }
 
 // The delegate at this place has been offered someone else's coat.
 pub fn Counter.offend(edit self, place: Place) -> Event? {
@@ -190,15 +192,24 @@ fn Counter.wear_patience(edit self, place: Place, amount: Size) -> Event? {
   }
 
   @leave(place, :angry)
-  :stormed_off(delegate.country)
 }
 
-fn Counter.leave(edit self, place: Place, mood: Mood) {
-  delegate = @at(place) else return
-  @departures.push(Departure { country: delegate.country, mood })
+fn Counter.leave(edit self, place: Place, mood: Mood) -> Event? {
+  delegate = try @at(place)
+  departure = Departure { country: delegate.country, mood }
+  event: Event = if delegate.concession is some(half) and not @is_lost(half.clause) {
+    :lost(departure, half.clause)
+  } else if mood == :angry {
+    :stormed_off(delegate.country)
+  } else {
+    :served(delegate.country)
+  }
+
+  @departures.push(departure)
   @places[place] = :vacant(ticks_to_step_up)
 
   // Whoever comes next starts afresh with the neighbors.
   if place > 0 { @small_talk[place - 1] = 0 }
   if place < place_count - 1 { @small_talk[place] = 0 }
+  event
 }

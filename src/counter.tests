@@ -25,7 +25,7 @@ test "the first three step up in order, and the rest wait without losing patienc
 
 test "the next in the queue takes the place of whoever was served" {
   var counter = seated(Country.all[..5].map(country => delegate(country)))
-  counter.send_home(1)
+  _ = counter.send_home(1)
   expect counter.departures == [Departure { country: Country.all[1], mood: :content }]
   _ = counter.run(20)
   expect counter.at(1) is none
@@ -70,7 +70,7 @@ test "neighbors who hold both halves settle the clause in eight seconds" {
 test "two halves get nowhere across an empty place" {
   var counter =
     seated([holder(:snubia, :moon, :first), delegate(:pomerell), holder(:ennuy, :moon, :second)])
-  counter.send_home(1)
+  _ = counter.send_home(1)
   _ = counter.run(400)
   expect counter.progress(:moon) == 0 and not counter.is_lost(:moon)
 }
@@ -80,7 +80,7 @@ test "a clause stops where it was when a negotiator leaves" {
     seated([holder(:snubia, :moon, :first, 3), holder(:ennuy, :moon, :second), delegate(:pomerell)])
   _ = counter.run(30)
   is_served = each(true, false)
-  if is_served { counter.send_home(0) }
+  if is_served { _ = counter.send_home(0) }
   _ = counter.run(400)
   expect counter.progress(:moon) == if is_served { 30 } else { 60 }
   expect counter.is_lost(:moon)
@@ -99,7 +99,7 @@ fn Counter.clauses_held(self) -> List<Clause?> {
 test "small talk swaps concessions when it finishes, and only once" {
   var counter =
     seated([holder(:snubia, :moon, :first), holder(:ennuy, :navy, :first), delegate(:pomerell)])
-  counter.send_home(2)
+  _ = counter.send_home(2)
   expect counter.run(99).is_empty() and counter.clauses_held() == [:moon, :navy, none]
   expect counter.run(1) == [:swapped(:snubia, :ennuy)]
   expect counter.run(400).is_empty() and counter.clauses_held() == [:navy, :moon, none]
@@ -113,7 +113,7 @@ test "small talk that's cut short passes nothing, and a newcomer starts from the
     delegate(:bravado),
   ])
   _ = counter.run(99)
-  counter.send_home(1)
+  _ = counter.send_home(1)
   expect counter.run(21 + 99).is_empty() and counter.clauses_held() == [:moon, none, none]
   expect counter.run(1) == [:swapped(:snubia, :bravado)]
 }
@@ -129,7 +129,7 @@ test "a clause interrupts small talk, and other small talk doesn't" {
   newcomer = holder(:bravado, each(Clause.moon, Clause.navy), :second)
   var counter =
     seated([delegate(:snubia), holder(:ennuy, :moon, :first), delegate(:pomerell), newcomer])
-  counter.send_home(0)
+  _ = counter.send_home(0)
   _ = counter.run(30)
   expect counter.at(0)?.country == :bravado
   expect counter.conversation()
@@ -138,4 +138,11 @@ test "a clause interrupts small talk, and other small talk doesn't" {
     } else {
       Conversation.small_talk(1)
     }
+}
+
+test "a clause is reported lost when its first half leaves, and not again" {
+  var counter =
+    seated([holder(:snubia, :moon, :first), holder(:ennuy, :moon, :second), delegate(:pomerell)])
+  expect counter.send_home(0) == :lost(Departure { country: :snubia, mood: :content }, :moon)
+  expect counter.send_home(1) == :served(:ennuy)
 }

@@ -109,6 +109,10 @@ fn headline(event: Event) -> (Text, Style) {
     :served(country) => ("{country.title} buttons up and goes home.", plain)
     :offended(country) => ("\"That is not my coat,\" says {country.title}, icily.", bad)
     :stormed_off(country) => ("{country.title} storms off into the rain without a coat!", bad)
+    :lost(departure, clause) => {
+      exit = if departure.mood == :angry { "storms off" } else { "goes home" }
+      ("{departure.country.title} {exit} with half of the {clause.title} clause. It is lost!", bad)
+    }
     :settled(clause) => ("A handshake! The {clause.title} clause is settled.", good)
     :swapped(left, right) => ("{left.title} and {right.title} have swapped what they hold.", plain)
   }

@@ -35,8 +35,7 @@ pub fn Game.serve(edit self, place: Place) {
   if @rail.carried() is none { return }
 
   if @rail.hand_over(delegate.ticket) {
-    @counter.send_home(place)
-    @news = :served(delegate.country)
+    @news = @counter.send_home(place)
   } else {
     @news = @counter.offend(place) else :offended(delegate.country)
   }

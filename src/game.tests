@@ -1,3 +1,4 @@
+import ./counter { Departure }
 import ./rehearsal
 
 fn Game.run(edit self, tick_count: Int) {
@@ -100,7 +101,8 @@ test "brisk service gets everybody home, and settles nothing" (seed: u32) {
     if game.counter.at(place) is some(delegate) {
       _ = game.fetch_by_hand(place)
       game.serve(place)
-      expect game.news == :served(delegate.country)
+      expect game.counter.departures.last()
+        == Departure { country: delegate.country, mood: :content }
     }
 
     game.tick()

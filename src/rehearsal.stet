@@ -16,7 +16,7 @@ pub fn succeeds_with(opening: Counter) -> Bool {
 
     for _ in 0..ticks_to_fetch { _ = counter.tick() }
     while is_negotiating(counter, place) { _ = counter.tick() }
-    if can_be_spared(counter, place) { counter.send_home(place) }
+    if can_be_spared(counter, place) { _ = counter.send_home(place) }
   }
 
   counter.is_triumph()

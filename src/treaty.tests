@@ -2,6 +2,10 @@ import ./clauses { Concession, Half }
 import ./counter { Delegate, Event, Place }
 import ./game { Game }
 
+fn is_walkout(event: Event, country: Country) -> Bool {
+  event == :stormed_off(country) or (event is :lost(departure, _) and departure.country == country)
+}
+
 fn holder(country: Country, clause: Clause, half: Half, patience: Int) -> Delegate {
   Delegate { country, ticket: :numbered(0), patience, concession: Concession { clause, half } }
 }
@@ -17,7 +21,7 @@ test "the treaty has what was settled, what was cut short, and who signed" {
   ])
 
   while not counter.is_settled(:goose) { _ = counter.tick() }
-  counter.send_home(1)
+  _ = counter.send_home(1)
   while counter.departures.size < 2 { _ = counter.tick() }
   expect document(counter, 7) == """
     ==================================================================
@@ -57,7 +61,7 @@ test "the treaty agrees with what the attendant saw" (seed: u32, services: List<
   for (delay, place) in services {
     for _ in 0..Int(delay) { seen.append(counter.tick()) }
     if counter.at(place) is some(delegate) { signed.push(delegate.country) }
-    counter.send_home(place)
+    _ = counter.send_home(place)
   }
 
   text = document(counter, seed)
@@ -73,7 +77,7 @@ test "the treaty agrees with what the attendant saw" (seed: u32, services: List<
   for country in Country.all {
     caption = if signed.has(country) {
       "Signed"
-    } else if seen.has(:stormed_off(country)) {
+    } else if seen.any(event => is_walkout(event, country)) {
       "Stormed"
     } else {
       "Still"
