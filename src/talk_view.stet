@@ -91,6 +91,6 @@ fn draw_bubble(edit frame: Frame, pair: Pair, bubble: Bubble) {
   (from, to) = (face_column(pair), face_column(pair + 1))
   room = to - from - 1
   filled = room * bubble.percent / 100
-  bar = "█".repeat(filled) + "░".repeat(room - filled)
+  bar = "■".repeat(filled) + "·".repeat(room - filled)
   frame.put(from, bubble_row + 3, "┬{bar}┬", bubble.style)
 }
