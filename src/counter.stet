@@ -1,5 +1,7 @@
 // The delegates' side of the cloakroom: the queue, the three places at the counter, and who has
 // left. This module decides who waits and for how long, who talks, and what comes of it.
+part counter_rules
+
 import ./clauses { Clause, Concession, Draft }
 import ./countries { Country }
 import ./rail { Ticket }
@@ -54,6 +56,38 @@ pub type Counter {
   // The ticks that each pair of present neighbors has spent on small talk.
   pub readonly small_talk: [Size; place_count - 1] = [0, 0],
 }
+  // Small talk is forgotten when either neighbor leaves.
+  claim every pair: Pair {
+    @small_talk[pair] == 0 or (@places[pair] is :taken(_) and @places[pair + 1] is :taken(_))
+  }
+
+  // A clause advances only while its holders are side by side and patient, and never goes back.
+  claim every pub method {
+    every clause: Clause {
+      gain = @progress(clause) - (old self).progress(clause)
+      gain == 0 or (gain == 1 and is_on_the_table(old self, clause))
+    }
+  }
+
+  // A concession changes hands only on the last tick of a whole conversation.
+  claim every pub method {
+    every place: Place { holds_fairly(old self, self, place) }
+  }
+
+  claim every pub method {
+    every pair: Pair { counts_small_talk_fairly(old self, self, pair) }
+  }
+
+  claim every pub method {
+    @queue.size <= (old @queue).size and @queue == (old @queue)[(old @queue).size - @queue.size..]
+  }
+
+  // No concession is ever made up or copied.
+  claim every pub method {
+    every concession: Concession {
+      copies_of(self, concession) <= copies_of(old self, concession)
+    }
+  }
 
 pub fn Counter.new(take queue: List<Delegate>) -> Counter {
   var agenda = List<Clause>()
@@ -108,6 +142,13 @@ pub fn Counter.conversation(self) -> Conversation? {
 }
 
 pub fn Counter.tick(edit self) -> List<Event> {
+  // Neighbors who can work on a clause always do.
+  claim every clause: Clause {
+    if is_on_the_table(old self, clause) { @progress(clause) == (old self).progress(clause) + 1 }
+  }
+
+  claim every place: Place { loses_patience(old self, self, place, 1) }
+
   var events = List<Event>()
   if @converse() is some(event) { events.push(event) }
   for place in 0..place_count {
@@ -118,10 +159,19 @@ pub fn Counter.tick(edit self) -> List<Event> {
 }
 
 // The delegate at this place has their coat, and leaves.
-pub fn Counter.send_home(edit self, place: Place) -> Event? { @leave(place, :content) }
+pub fn Counter.send_home(edit self, place: Place) -> Event? {
+  claim @places[place] is :vacant(_)
+  claim every other: Place { other == place or @places[other] == (old @places)[other] }
+
+  @leave(place, :content)
+}
 
 // The delegate at this place has been offered someone else's coat.
 pub fn Counter.offend(edit self, place: Place) -> Event? {
+  claim every other: Place {
+    loses_patience(old self, self, other, if other == place { wrong_coat_penalty } else { 0 })
+  }
+
   @wear_patience(place, wrong_coat_penalty)
 }
 
