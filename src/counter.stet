@@ -90,6 +90,8 @@ pub type Counter {
   }
 
 pub fn Counter.new(take queue: List<Delegate>) -> Counter {
+  claim result.queue == old queue
+
   var agenda = List<Clause>()
   for delegate in queue {
     if delegate.concession is some(concession) { agenda.push_unique(concession.clause) }
@@ -108,6 +110,11 @@ pub fn Counter.at(self, place: Place) -> Delegate? {
 
 pub fn Counter.is_deserted(self) -> Bool {
   @queue.is_empty() and @places.all(occupancy => occupancy is :vacant(_))
+}
+
+// Those who go home content are the ones who sign the treaty.
+pub fn Counter.signatures(self) -> Size {
+  @departures.count(departure => departure.mood == :content)
 }
 
 pub fn Counter.progress(self, clause: Clause) -> Size { @drafts.get(clause)?.progress else 0 }
@@ -148,10 +155,16 @@ pub fn Counter.tick(edit self) -> List<Event> {
   }
 
   claim every place: Place { loses_patience(old self, self, place, 1) }
+  claim @signatures() == (old self).signatures()
 
   var events = List<Event>()
   if @converse() is some(event) { events.push(event) }
+  spec talked = self
+  prove every place: Place { loses_patience(old self, talked, place, 0) }
   for place in 0..place_count {
+    invariant every done in 0..place { loses_patience(talked, self, done, 1) }
+    invariant every later in place..place_count { @places[later] == talked.places[later] }
+
     if @wait(place) is some(event) { events.push(event) }
   }
 
@@ -161,6 +174,7 @@ pub fn Counter.tick(edit self) -> List<Event> {
 // The delegate at this place has their coat, and leaves.
 pub fn Counter.send_home(edit self, place: Place) -> Event? {
   claim @places[place] is :vacant(_)
+  claim @signatures() == (old self).signatures() + if (old self).at(place) is none { 0 } else { 1 }
   claim every other: Place { other == place or @places[other] == (old @places)[other] }
 
   @leave(place, :content)
@@ -168,6 +182,7 @@ pub fn Counter.send_home(edit self, place: Place) -> Event? {
 
 // The delegate at this place has been offered someone else's coat.
 pub fn Counter.offend(edit self, place: Place) -> Event? {
+  claim @signatures() == (old self).signatures()
   claim every other: Place {
     loses_patience(old self, self, other, if other == place { wrong_coat_penalty } else { 0 })
   }

@@ -16,8 +16,38 @@ const patience_in_seconds = [30, 40, 45, 50, 60, 70]
 const clean_tickets = 4
 const chance_of_smudge = 0.5
 
+spec fn is_coat_of(delegate: Delegate, rail: Rail, hook: Hook) -> Bool {
+  delegate.ticket.matches(hook, rail.coats[hook])
+}
+
+spec fn has_a_coat(delegate: Delegate, rail: Rail) -> Bool {
+  any hook in 0..hook_count { is_coat_of(delegate, rail, hook) }
+}
+
+proof fn is_found_on(delegate: Delegate, rail: Rail, hook: Hook) {
+  require is_coat_of(delegate, rail, hook)
+  claim has_a_coat(delegate, rail)
+}
+
+// Every ticket matches exactly one coat, and no two match the same one.
+pub spec fn has_a_coat_each(queue: [Delegate], rail: Rail) -> Bool {
+  (every i in 0..queue.size { has_a_coat(queue[i], rail) }) and every i in 0..queue.size {
+    every j in 0..queue.size {
+      every a: Hook {
+        every b: Hook {
+          if is_coat_of(queue[i], rail, a) and is_coat_of(queue[j], rail, b) {
+            (i == j) == (a == b)
+          }
+        }
+      }
+    }
+  }
+}
+
 // About one shuffle in three gets through its rehearsal.
 pub fn deal(edit rng: random.Rng, rail: Rail) -> Counter {
+  claim has_a_coat_each(result.queue, rail)
+
   loop {
     counter = shuffled(edit rng, rail)
     if rehearsal.succeeds_with(counter) { return counter }
@@ -25,6 +55,8 @@ pub fn deal(edit rng: random.Rng, rail: Rail) -> Counter {
 }
 
 fn shuffled(edit rng: random.Rng, rail: Rail) -> Counter {
+  claim has_a_coat_each(result.queue, rail)
+
   var countries: List<Country> = copy Country.all
   rng.shuffle(edit countries)
   var hooks: List<Hook> = List.filled_by(hook_count, hook => hook)
@@ -34,6 +66,11 @@ fn shuffled(edit rng: random.Rng, rail: Rail) -> Counter {
 
   var queue = List<Delegate>()
   for turn, country in countries {
+    invariant queue.size == turn
+    invariant every i in 0..turn {
+      every hook: Hook { is_coat_of(queue[i], rail, hook) == (hook == hooks[i]) }
+    }
+
     is_smudged = turn >= clean_tickets and rng.chance(chance_of_smudge)
     seconds = patience_in_seconds[rng.below(patience_in_seconds.size)]
     queue.push(Delegate {
@@ -42,6 +79,10 @@ fn shuffled(edit rng: random.Rng, rail: Rail) -> Counter {
       patience: seconds * ticks.per_second,
       concession: concessions[turn],
     })
+  }
+
+  prove every i in 0..queue.size { has_a_coat(queue[i], rail) } by {
+    is_found_on(queue[i], rail, hooks[i])
   }
 
   Counter.new(queue)

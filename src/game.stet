@@ -1,5 +1,6 @@
 // One evening in the cloakroom. This module knows nothing about the screen or the clock.
 import random
+import ./coats { Hook }
 import ./counter { Counter, Event, Place }
 import ./dealing
 import ./motor { Motor, Push }
@@ -12,9 +13,20 @@ pub type Game {
   // The last thing that happened.
   pub readonly news: Event? = none,
 }
+  // Nobody goes home content without being served.
+  claim every method except [serve] { @counter.signatures() == (old @counter).signatures() }
+
+  // Only the player's own grab takes a coat off its hook.
+  claim every method except [grab] {
+    every hook: Hook {
+      if (old @rail).whereabouts[hook] == :on_hook { @rail.whereabouts[hook] == :on_hook }
+    }
+  }
 
 // The same seed always gives the same evening.
 pub fn Game.new(seed: u32) -> Game {
+  claim dealing.has_a_coat_each(result.counter.queue, result.rail)
+
   var rng = random.new(seed)
   rail = Rail.new(edit rng)
   counter = dealing.deal(edit rng, rail)
@@ -25,12 +37,33 @@ pub fn Game.spin(edit self, push: Push) { @motor.push(push) }
 
 // Stops the rail, and takes the coat at the pointer in place of any that's in hand.
 pub fn Game.grab(edit self) {
+  claim every hook: Hook {
+    if (old @rail).whereabouts[hook] == :on_hook {
+      (@rail.whereabouts[hook] != :on_hook) == (hook == (old @motor).hook())
+    }
+  }
+
   @motor.brake()
   @rail.reach_for(@motor.hook())
 }
 
+spec fn Game.has_coat_for(self, place: Place) -> Bool {
+  @counter.at(place) is some(delegate)
+    and @rail.carried() is some(hook)
+    and delegate.ticket.matches(hook, @rail.coats[hook])
+}
+
 // Offers the coat in hand to the delegate at this place.
 pub fn Game.serve(edit self, place: Place) {
+  // A delegate goes home content exactly when they're offered the coat on their ticket.
+  claim @counter.signatures()
+    == (old @counter).signatures() + if (old self).has_coat_for(place) { 1 } else { 0 }
+  claim if (old self).has_coat_for(place) {
+    @counter.at(place) is none and @rail.carried() is none
+  } else {
+    @rail.whereabouts == (old @rail).whereabouts
+  }
+
   delegate = @counter.at(place) else return
   if @rail.carried() is none { return }
 

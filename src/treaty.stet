@@ -20,7 +20,7 @@ pub fn settled_count(counter: Counter) -> Size {
 
 pub fn tally(counter: Counter) -> Text {
   clause_tally = "{settled_count(counter)} of {counter.agenda.size} clauses settled"
-  "{clause_tally}, {departed(counter, :content).size} of {Country.all.size} signatures."
+  "{clause_tally}, {counter.signatures()} of {Country.all.size} signatures."
 }
 
 pub fn verdict(counter: Counter) -> Str {
@@ -28,7 +28,7 @@ pub fn verdict(counter: Counter) -> Str {
     return "Peace in our time. The ministers take all the credit."
   }
 
-  is_popular = 2 * departed(counter, :content).size > Country.all.size
+  is_popular = 2 * counter.signatures() > Country.all.size
   match (settled_count(counter), is_popular) {
     (0, true) => "War is declared on Monday, but everyone is warmly dressed."
     (0, false) => "War is declared on Monday, chiefly on the cloakroom."
