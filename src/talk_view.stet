@@ -1,8 +1,9 @@
 // Draws the agenda, and a speech bubble over whoever is talking.
 import extra/tui { Frame, Style }
-import ./clauses { Clause, ticks_to_settle }
+import ./clauses { Clause, Draft, ticks_to_settle }
 import ./counter { Counter, Pair, ticks_to_swap }
 import ./counter_view { face_column }
+import ./countries { Country }
 import ./stage { bad, brass, faint, good, plain }
 
 const bubble_row = 3
@@ -93,4 +94,16 @@ fn draw_bubble(edit frame: Frame, pair: Pair, bubble: Bubble) {
   filled = room * bubble.percent / 100
   bar = "■".repeat(filled) + "·".repeat(room - filled)
   frame.put(from, bubble_row + 3, "┬{bar}┬", bubble.style)
+}
+
+test "every clause fits in a bubble, whoever agrees to it" {
+  country = Country.all.max_by(country => country.title.size) else panic("there are countries")
+  draft = Draft {
+    clause: each(Clause.all),
+    progress: ticks_to_settle,
+    first: country,
+    second: country,
+  }
+
+  expect draft.wording().lines().all(line => line.size <= bubble_width - 4)
 }

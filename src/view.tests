@@ -1,4 +1,6 @@
 // A Session runs the view with no terminal.
+import ./counter { Place }
+import ./motor { Push }
 
 const left = "\x1b[D"
 const right = "\x1b[C"
@@ -131,4 +133,63 @@ test "when the last delegate has gone, the result stays up until Enter" {
   expect not player.session.has_quit()
   player.press("\r")
   expect player.session.has_quit()
+}
+
+type Action = spin(Push) | grab | serve(Place) | idle(seconds: u8)
+
+test "whatever is pressed, the screen can be drawn and nobody's coat goes missing" (
+  seed: u32,
+  actions: List<Action>,
+) {
+  set_time_limit(120s)
+  var player = Player.new(seed)
+  for action in actions {
+    match action {
+      :spin(push) => player.press([left, right, down, up][Int(push)])
+      :grab => player.press(" ")
+      :serve(place) => player.press("{place + 1}")
+      :idle(seconds) => for _ in 0..Int(seconds) % 20 * ticks.per_second { player.app.game.tick() }
+    }
+
+    player.wait(150ms)
+    (rail, counter) = (player.app.game.rail, player.app.game.counter)
+    expect rail.whereabouts.count(place => place == :handed_over) == counter.signatures()
+    for delegate in counter.queue + [0, 1, 2].filter_map(place => counter.at(place)) {
+      for hook, coat in rail.coats {
+        if delegate.ticket.matches(hook, coat) { expect rail.whereabouts[hook] != :handed_over }
+      }
+    }
+  }
+}
+
+// Returns the word that's in line with the pointer, on this row of the screen.
+fn at_pointer(screen: Str, row: Size) -> Text {
+  cells = screen.lines()[row].char_list()[37..44]
+  cells.filter(char => char is 'a'..='z' | '0'..='9').map(char => "{char}").join("")
+}
+
+// Compares a ticket with the rail as a player would, from what's on the screen.
+fn looks_right(screen: Str, ticket: Str) -> Bool {
+  number = at_pointer(screen, 14)
+  description = "{at_pointer(screen, 19)} {at_pointer(screen, 20)}"
+  ticket == "No. {number}" or ticket == "No. {number[..1]}? {description}"
+}
+
+test "a player who reads the tickets and the rail is never told that it's the wrong coat" {
+  var player = Player.new(1), smudged = 0
+  player.wait(2s)
+  for _ in 0..8 {
+    delegate = player.app.game.counter.at(1) else panic("nobody is there")
+    if delegate.ticket is :smudged(_, _) { smudged += 1 }
+    while not looks_right(player.screen(), "{delegate.ticket}") {
+      player.press(right)
+      player.wait(200ms)
+    }
+
+    player.press(" 2")
+    expect player.app.game.counter.at(1) is none
+    player.wait(1100ms)
+  }
+
+  expect player.app.game.counter.signatures() == 8 and smudged > 0
 }
