@@ -18,6 +18,8 @@ const briefing = """
        Let a tired delegate pass a half on before you serve them.
 
   >_<  Too slow, and they storm off. Only those who get a coat will sign.
+
+  2?   A smudged ticket has lost a digit, so go by the coat's looks.
   """
 
 const controls = [
@@ -29,8 +31,8 @@ const controls = [
 
 pub fn draw_briefing(edit frame: Frame, prompt: Str) {
   put_box(edit frame, 0, 0, stage.width, stage.height, brass)
-  put_centered(edit frame, middle, 2, "C L O A K R O O M   D I P L O M A C Y", heading)
-  for row, line in briefing.lines() { frame.put(4, 4 + row, line, plain) }
+  put_centered(edit frame, middle, 1, "C L O A K R O O M   D I P L O M A C Y", heading)
+  for row, line in briefing.lines() { frame.put(4, 3 + row, line, plain) }
   for row, (keys, action) in controls {
     frame.put(9, 16 + row, keys, heading)
     frame.put(17, 16 + row, action, plain)
