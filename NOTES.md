@@ -15,3 +15,20 @@ SPEC.md is a short brief, so these are our readings of it.
 5. Nobody storms off while they have patience left, and nobody waits for ever.
 6. I'm never dealt a summit that can't be won in full.
 7. The treaty says what really happened at my counter.
+
+## Other rules
+- The same two neighbors swap only once, and two who hold nothing only murmur.
+- If both pairs could make small talk, the pair that has talked for longer goes on. In a tie, it's the left one.
+- Small talk that a clause interrupts carries on afterward. If either neighbor leaves, it's forgotten.
+- Settling a clause uses up both halves. The clause binds the two countries that held them, whoever brought them in.
+- The remaining half of a lost clause is worthless, but is still swapped in small talk.
+- A conversation gets its tick before patience does, so a delegate's last tick can still finish it.
+- The next in the queue steps up about a second after a place is vacated.
+- No more than two clauses are ever waiting for a half that's further back in the queue.
+- The first four tickets are never smudged.
+- Space stops the rail. Taking a second coat sends the first back to its own hook.
+- A wrong coat stays in hand. Serving with empty hands, or at an empty place, costs nothing.
+- Every tap of an arrow counts, but a held arrow gets no more than three pushes ahead of the rail.
+- The clock stops during the briefing, in a pause, and while the window is too small.
+- The treaty shows an unfinished clause as far as its words had got, and doesn't count it.
+- Ctrl-C, or quitting before the cloakroom opens, prints no treaty.
