@@ -1,12 +1,5 @@
 # Notes
 
-## Open questions
-SPEC.md is a short brief, so these are our readings of it.
-
-- **How does a concession pass?** A delegate holds at most one. Neighbors with no clause to settle make small talk, and swap what they hold when it finishes.
-- **Can the middle delegate talk to both neighbors at once?** No. A clause comes before small talk.
-- **Does the queue lose patience?** No. Only the three at the counter do.
-
 ## Rules that must always hold
 1. A clause advances only while the two delegates who hold its halves are side by side and still patient.
 2. A concession passes from one person to another only through a finished conversation.
@@ -17,6 +10,9 @@ SPEC.md is a short brief, so these are our readings of it.
 7. The treaty says what really happened at my counter.
 
 ## Other rules
+- A delegate holds at most one concession. Neighbors with no clause to settle make small talk, and swap what they hold when it finishes.
+- The middle delegate has one conversation at a time, and a clause comes before small talk.
+- Only the three at the counter lose patience. The queue doesn't.
 - The same two neighbors swap only once, and two who hold nothing only murmur.
 - If both pairs could make small talk, the pair that has talked for longer goes on. In a tie, it's the left one.
 - Small talk that a clause interrupts carries on afterward. If either neighbor leaves, it's forgotten.
