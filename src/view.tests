@@ -30,10 +30,27 @@ fn Player.press(edit self, keys: Str) {
 }
 
 fn Player.wait(edit self, time: Duration) {
-  for _ in 0..time.ms() / ticks.length.ms() {
-    @session.advance(ticks.length)
+  _ = @screen()
+  var remaining = time
+  while remaining > 0s {
+    step = min(remaining, @session.next_timeout() else remaining)
+    @session.advance(step)
     _ = @screen()
+    remaining -= step
   }
+}
+
+fn Player.tap(edit self, keys: [Str], gap: Duration) {
+  for key in keys {
+    @press(key)
+    @wait(gap)
+  }
+}
+
+// Waits for the rail to stop, and returns the number that's at the pointer.
+fn Player.resting_number(edit self) -> Text {
+  while not @app.game.motor.is_still() { @wait(ticks.length) }
+  at_pointer(@screen(), 14)
 }
 
 test "the arrows spin the rail" {
@@ -44,6 +61,26 @@ test "the arrows spin the rail" {
   expect player.app.game.motor.hook() == 5
   expect player.screen().contains(" 10 ") and not player.screen().contains(" 36 ")
 }
+
+fn number_after(keys: [Str], gap: Duration) -> Text {
+  var player = Player.new(1)
+  player.tap(keys, gap)
+  player.resting_number()
+}
+
+test "a nudge straight after a shove fetches the right coat" {
+  var player = Player.new(1)
+  player.tap([up, right], 80ms)
+  expect player.resting_number() == "07"
+  player.press(" ")
+  expect player.screen().contains("In hand: No. 07 blue fur")
+}
+
+expect number_after([up, up, right, right], 120ms) == "13"
+expect number_after([down, left], 100ms) == "31"
+expect number_after([up, right, right, right, left], 0s) == "08"
+expect number_after([up, right, up, right, up, right, up, right], 0s) == "25"
+expect number_after(List.filled(50, right), 0s) == "04"
 
 test "Space takes the coat at the pointer, and hangs it back" {
   var player = Player.new(1)
