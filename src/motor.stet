@@ -24,7 +24,7 @@ pub table Push | hooks: Int {
 pub type Motor {
   pub readonly position: Int = 0,
   // The steps that are still to go, which are negative for going back.
-  travel: Int = 0,
+  pub readonly travel: Int = 0,
   // The ticks for which another push would be taken for a held key.
   repeat_window: Size = 0,
 }

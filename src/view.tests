@@ -82,6 +82,79 @@ expect number_after([up, right, right, right, left], 0s) == "08"
 expect number_after([up, right, up, right, up, right, up, right], 0s) == "25"
 expect number_after(List.filled(50, right), 0s) == "04"
 
+// The ways that time can pass between two presses. The game ticks only in the first.
+type Interval = playing | paused | cramped | stalled
+
+fn Player.spend(edit self, time: Duration, interval: Interval) {
+  match interval {
+    :playing => @wait(time)
+    :paused => {
+      @press("p")
+      @wait(time)
+      @press("p")
+    }
+    :cramped => {
+      @session.resize((40, 10))
+      @wait(time)
+      @session.resize((80, 24))
+    }
+    :stalled => @session.advance(time)
+  }
+
+  _ = @screen()
+}
+
+type Gap = Int where 0 <= it <= 300
+type PressCount = Int where 1 <= it <= 6
+data Burst { push: Push, count: PressCount, gap_ms: Gap, interval: Interval }
+type Bursts = List<Burst> where it.size <= 8
+
+// Presses the arrows, and checks how far each press sends the rail.
+fn check_every_press(bursts: [Burst]) {
+  var player = Player.new(1), pressed = List<(Push, Int)>(), now_ms = 0
+  for burst in bursts {
+    for _ in 0..burst.count {
+      player.spend(Duration.from_ms(burst.gap_ms), burst.interval)
+      now_ms += burst.gap_ms
+      pressed.push((burst.push, now_ms))
+      run = pressed.last_items(4)
+      is_held = run.size == 4
+        and [0, 1, 2].all(i => run[i].0 == burst.push and run[i + 1].1 - run[i].1 < 150)
+
+      before = player.app.game.motor.travel
+      player.press([left, right, down, up][Int(burst.push)])
+      steps = burst.push.hooks * 9
+      is_far_ahead = before * steps.sign() >= 3 * steps.abs()
+      expect player.app.game.motor.travel - before
+        == if is_held and is_far_ahead { 0 } else { steps }
+    }
+  }
+}
+
+test "every press counts in full, but for a held arrow that's three pushes ahead" (bursts: Bursts) {
+  set_time_limit(120s)
+  check_every_press(bursts)
+}
+
+test "presses are a held arrow only if they're less than 0.15 seconds apart" {
+  check_every_press([
+    Burst { push: :shove_on, count: 6, gap_ms: each(149, 150), interval: each(Interval.all) },
+  ])
+}
+
+test "the rail stops soon after a held arrow is let go, however slowly it repeats" {
+  var player = Player.new(1)
+  player.tap(List.filled(30, each(up, down)), each(30ms, 100ms, 140ms))
+  player.wait(2s)
+  expect player.app.game.motor.is_still()
+}
+
+test "Space stops the rail, however far it had to go" {
+  var player = Player.new(1)
+  player.tap([up, right, up, right, up, " "], 0s)
+  expect player.resting_number() == "01"
+}
+
 test "Space takes the coat at the pointer, and hangs it back" {
   var player = Player.new(1)
   player.press(right)
