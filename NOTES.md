@@ -8,6 +8,8 @@
 5. Nobody storms off while they have patience left, and nobody waits for ever.
 6. I'm never dealt a summit that can't be won in full.
 7. The treaty says what really happened at my counter.
+8. Every tap of an arrow moves the rail by its full amount, unless I stop the rail or it's taken for a held key, by the rule in README.md.
+9. A held arrow never winds the rail up.
 
 ## Other rules
 - A delegate holds at most one concession. Neighbors with no clause to settle make small talk, and swap what they hold when it finishes.
@@ -24,7 +26,7 @@
 - The first four tickets are never smudged.
 - Space stops the rail. Taking a second coat sends the first back to its own hook.
 - A wrong coat stays in hand. Serving with empty hands, or at an empty place, costs nothing.
-- Every tap of an arrow counts, but a held arrow gets no more than three pushes ahead of the rail.
+- Only a different arrow, or a gap of 0.15 seconds, ends a run of arrows. Other keys don't. The gap is real time, so time in a pause counts.
 - The clock stops during the briefing, in a pause, and while the window is too small.
 - The treaty shows an unfinished clause as far as its words had got, and doesn't count it.
 - Ctrl-C, or quitting before the cloakroom opens, prints no treaty.

@@ -18,6 +18,8 @@ It needs a terminal of at least 80 by 24 that shows Unicode.
 | p | Pause, and show the rules |
 | q, then q again | Close early, and print the treaty so far |
 
+Every tap of an arrow moves the rail by its full amount, however far it still has to go, unless you stop it with Space. There's one limit, since fast tapping can look like a held key. A press is taken for a held key if it's the fourth or later in an unbroken run of the same arrow, each less than 0.15 seconds after the one before. A different arrow starts a new run. Such a press is dropped if the rail still has three of that arrow's moves to make, so the rail stops soon after you let go.
+
 Fourteen delegates queue for three places at the counter. Between them they hold both halves, ◐ and ◑, of six clauses.
 
 - Neighbors who hold the two halves of a clause settle it in 8 seconds. If either half leaves the building first, the clause is lost.
@@ -33,9 +35,10 @@ Serve everyone at once and nothing gets settled. It pays to fetch a coat during 
 - Every ticket that's dealt matches exactly one coat, and no two match the same one. A delegate signs exactly when they're offered the coat that matches theirs.
 - A coat stays on its hook until you grab at that hook, and you carry one at most.
 - Each tick takes one tick of patience from everyone at the counter. Waiting, or a wrong coat, makes a delegate leave only when it uses up all of their patience.
+- A press of an arrow is taken for a held key exactly when the rule above says so. Any other press adds its full amount to the rail's journey, and turning never changes where that ends. A held arrow never adds to the journey so that four of its moves are left to make.
 
 ## What's checked at run time
 Every summit can be won in full. Before one is dealt, an imaginary attendant who takes 5 seconds a coat has to settle all six clauses and get everyone home. That the real rail is quick enough for this is only tested.
 
 ## What's only tested
-The keys, the clock and pausing, all that's on the screen, the wording and lists of the treaty, who makes small talk and when, the queue stepping up, and how far the rail spins.
+The keys and their timing, passing each arrow on to the rail, the clock and pausing, all that's on the screen, the wording and lists of the treaty, who makes small talk and when, the queue stepping up, that an arrow is worth one hook or five, and that a held arrow keeps the rail turning.

@@ -33,7 +33,7 @@ pub fn Game.new(seed: u32) -> Game {
   Game { rail, motor: Motor.new(), counter }
 }
 
-pub fn Game.spin(edit self, push: Push) { @motor.push(push) }
+pub fn Game.spin(edit self, push: Push, is_held: Bool = false) { @motor.push(push, is_held) }
 
 // Stops the rail, and takes the coat at the pointer in place of any that's in hand.
 pub fn Game.grab(edit self) {

@@ -9,10 +9,8 @@ const min_speed = 2
 const max_speed = 5
 
 // A key that's held repeats faster than the rail can turn. Keeping only a few of those pushes
-// lets the rail stop soon after the key is released. Pushes that are further apart are taps, and
-// all of them count.
+// lets the rail stop soon after the key is released.
 const max_stored_repeats = 3
-const ticks_between_taps = 3
 
 pub table Push | hooks: Int {
   nudge_back   | -1
@@ -25,8 +23,6 @@ pub type Motor {
   pub readonly position: Int = 0,
   // The steps that are still to go, which are negative for going back.
   pub readonly travel: Int = 0,
-  // The ticks for which another push would be taken for a held key.
-  repeat_window: Size = 0,
 }
   claim 0 <= @position < steps_per_turn
   // The rail always comes to rest with a hook at the pointer.
@@ -41,20 +37,31 @@ pub fn Motor.hook(self) -> Hook {
   ((@position + steps_per_hook / 2) / steps_per_hook).floor_mod(hook_count)
 }
 
-pub fn Motor.push(edit self, push: Push) {
+pub fn Motor.push(edit self, push: Push, is_held: Bool = false) {
+  spec amount = push.hooks * steps_per_hook
+  claim @position == old @position
+
+  // A tap counts in full, however far the rail still has to go.
+  claim if not is_held { @travel == old @travel + amount }
+
+  // A held arrow never winds the rail up: it adds nothing, or leaves less than four pushes to go.
+  claim if is_held { @travel == old @travel or @travel / amount < 4 }
+
   steps = push.hooks * steps_per_hook
-  is_surplus = @repeat_window > 0 and @travel / steps >= max_stored_repeats
+  is_surplus = is_held and @travel / steps >= max_stored_repeats
   if not is_surplus { @travel += steps }
-  @repeat_window = ticks_between_taps
 }
 
 pub fn Motor.tick(edit self) {
+  // Turning never changes where the rail will come to rest, and always brings it closer.
+  claim (@position + @travel - old @position - old @travel) % steps_per_turn == 0
+  claim @travel == 0 or @travel.abs() < (old @travel).abs()
+
   distance = @travel.abs()
   speed = min(distance, distance.ceil_div(3).clamp(min_speed, max_speed))
   steps = if @travel < 0 { -speed } else { speed }
   @position = (@position + steps).floor_mod(steps_per_turn)
   @travel -= steps
-  if @repeat_window > 0 { @repeat_window -= 1 }
 }
 
 // Forgets any pushes, and settles on the nearest hook.

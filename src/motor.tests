@@ -2,9 +2,9 @@ fn Motor.come_to_rest(edit self) {
   while not @is_still() { @tick() }
 }
 
-fn hook_after(pushes: [Push]) -> Hook {
+fn hook_after(pushes: [Push], is_held: Bool = false) -> Hook {
   var motor = Motor.new()
-  for push in pushes { motor.push(push) }
+  for push in pushes { motor.push(push, is_held) }
   motor.come_to_rest()
   motor.hook()
 }
@@ -18,8 +18,8 @@ test "a nudge moves one hook, and a shove five" {
 test "the rail is a loop" { expect hook_after([:nudge_back]) == 35 }
 
 test "a held key doesn't wind the rail up" {
-  expect hook_after(List.filled(50, Push.nudge_on)) == 3
-  expect hook_after(List.filled(50, Push.shove_back)) == 21
+  expect hook_after(List.filled(50, Push.nudge_on), is_held: true) == 3
+  expect hook_after(List.filled(50, Push.shove_back), is_held: true) == 21
 }
 
 test "every tap counts, even while the rail is catching up" (taps: List<Push>) {
@@ -33,10 +33,10 @@ test "every tap counts, even while the rail is catching up" (taps: List<Push>) {
   expect motor.hook() == (11 + taps.sum(push => push.hooks)).floor_mod(36)
 }
 
-test "the rail comes to rest on a hook" (moves: List<Push?>) {
+test "the rail comes to rest on a hook" (moves: List<(Push, Bool)?>) {
   var motor = Motor.new()
   for move in moves {
-    if move is some(push) { motor.push(push) } else { motor.tick() }
+    if move is some((push, is_held)) { motor.push(push, is_held) } else { motor.tick() }
   }
 
   motor.come_to_rest()

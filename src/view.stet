@@ -1,9 +1,11 @@
 // What the screen shows, and what each key does.
 import extra/term_ui as ui
 import extra/tui { Frame }
+import ./arrows { Arrows, Press }
 import ./cards
 import ./counter_view
 import ./game { Game }
+import ./motor { Push }
 import ./rail_view
 import ./stage
 import ./talk_view
@@ -11,7 +13,7 @@ import ./ticks
 
 pub type Phase = briefing | playing | paused | closed
 
-pub data App { game: Game, phase: Phase = :briefing }
+pub data App { game: Game, phase: Phase = :briefing, arrows: Arrows = Arrows.new() }
 
 // This runs again after every key or timer, so the state changes only inside a handler.
 pub fn show(edit app: App) {
@@ -40,7 +42,7 @@ fn respond(edit app: App) {
       if ui.is_pressed(:char('q')) { ui.quit() }
     }
     :playing => {
-      play(edit app.game)
+      play(edit app.game, edit app.arrows)
 
       // The q is next to the 1 and the 2, so by itself it only pauses.
       if is_any_pressed([:char('p'), :char('q'), :char('?'), :escape]) { app.phase = :paused }
@@ -50,16 +52,21 @@ fn respond(edit app: App) {
   }
 }
 
-fn play(edit game: Game) {
+fn play(edit game: Game, edit arrows: Arrows) {
   if ui.every("tick", ticks.length) { game.tick() }
-  if ui.is_pressed(:left) { game.spin(:nudge_back) }
-  if ui.is_pressed(:right) { game.spin(:nudge_on) }
-  if ui.is_pressed(:down) { game.spin(:shove_back) }
-  if ui.is_pressed(:up) { game.spin(:shove_on) }
+  if ui.is_pressed(:left) { spin(edit game, edit arrows, :nudge_back) }
+  if ui.is_pressed(:right) { spin(edit game, edit arrows, :nudge_on) }
+  if ui.is_pressed(:down) { spin(edit game, edit arrows, :shove_back) }
+  if ui.is_pressed(:up) { spin(edit game, edit arrows, :shove_on) }
   if ui.is_pressed(:char(' ')) { game.grab() }
   for place, digit in ['1', '2', '3'] {
     if ui.is_pressed(:char(digit)) { game.serve(place) }
   }
+}
+
+fn spin(edit game: Game, edit arrows: Arrows, push: Push) {
+  is_held = arrows.record(Press { push, time: ui.elapsed() })
+  game.spin(push, is_held)
 }
 
 fn is_any_pressed(keys: [tui.Key]) -> Bool { keys.any(key => ui.is_pressed(key)) }

@@ -1,6 +1,5 @@
 // A Session runs the view with no terminal.
 import ./counter { Place }
-import ./motor { Push }
 
 const left = "\x1b[D"
 const right = "\x1b[C"
