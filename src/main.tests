@@ -2,6 +2,8 @@
 import sockets { FakeSignals }
 import system { FakeEnv, FakeLog, FakeStdin, FakeStdout }
 import unix { FakeTerminal }
+import extra/tui
+import ./legibility
 
 with Env = FakeEnv.new(),
   Log = FakeLog.new(),
@@ -54,4 +56,49 @@ test "the terminal is put back after SIGTERM" {
 test "it says so if there's no terminal" {
   Terminal.attached = false
   expect main() == 1 and Log.lines.any(line => line.contains("can't use the terminal"))
+}
+
+const leave_full_screen = "\x1b[?1049l"
+
+// Returns a terminal emulator that has been sent this output.
+fn terminal_after(output: [u8]) -> tui.Pane {
+  var pane = tui.Pane.new(120, 40, 100)
+  _ = pane.push(output)
+  pane
+}
+
+fn choose_summit_42_in_a_large_window() {
+  Env.arguments = ["--seed", "42"]
+  Env.vars["TERM"] = "xterm-256color"
+  Terminal.columns = 120
+  Terminal.rows = 40
+}
+
+test "the briefing, the game and a pause are light on dark, across the whole window" {
+  run_as_written()
+  choose_summit_42_in_a_large_window()
+  (keys, words) = each(("", "open the cloakroom"), ("\r", "Goose"), ("\rp", "Paused"))
+  if not keys.is_empty() { Stdin.after(1s, keys) }
+  Stdin.after(3s, "\x03")
+  _ = main()
+  screen = terminal_after(Stdout.out.cut_bytes(leave_full_screen).0).frame(0)
+  expect screen.text().contains(words)
+  expect legibility.first_flaw(screen) == none
+}
+
+test "however the game ends, the treaty and the prompt are in the terminal's own colors" {
+  run_as_written()
+  choose_summit_42_in_a_large_window()
+  Stdin.after(1s, "\r")
+  match each(0..4) {
+    0 => Stdin.after(2s, "qq")
+    1 => Stdin.after(2s, "\x03")
+    2 => Signals.after(2s, each(:term, :hup, :int))
+    else => Stdin.stays_open = false
+  }
+
+  exit_code = main()
+  screen = terminal_after(concat([Stdout.out, "prompt>"])).frame(0)
+  expect screen.text().contains("prompt>") and screen.text().contains("Article") == (exit_code == 0)
+  expect screen.runs().all(row => row.all(run => run.style == tui.Style {}))
 }
