@@ -1,5 +1,6 @@
 // A Session runs the view with no terminal.
 import ./counter { Place }
+import ./legibility
 
 const left = "\x1b[D"
 const right = "\x1b[C"
@@ -18,10 +19,12 @@ fn Player.new(seed: u32, phase: Phase = :playing) -> Player {
   player
 }
 
-fn Player.screen(edit self) -> Text {
+fn Player.frame(edit self) -> Frame {
   edit app = @app
-  @session.render((edit provider) => with ui.View = edit provider { show(edit app) }).text()
+  @session.render((edit provider) => with ui.View = edit provider { show(edit app) })
 }
+
+fn Player.screen(edit self) -> Text { @frame().text() }
 
 fn Player.press(edit self, keys: Str) {
   @session.send_keys(keys)
@@ -244,6 +247,35 @@ test "when the last delegate has gone, the result stays up until Enter" {
   expect player.session.has_quit()
 }
 
+type Columns = Int where 1 <= it <= 160
+type Rows = Int where 1 <= it <= 60
+
+test "every screen is light on dark, at any size and at any time" (
+  seed: u32,
+  seconds: u8,
+  columns: Columns,
+  rows: Rows,
+) {
+  set_time_limit(120s)
+  var player = Player.new(seed)
+  for _ in 0..Int(seconds) * ticks.per_second { player.app.game.tick() }
+
+  // Most of the sizes that are drawn are too small, so each is tried as a margin too.
+  for size in [(columns, rows), (79 + columns, 23 + rows)] {
+    player.session.resize(size)
+    for phase in Phase.all {
+      player.app.phase = phase
+      expect legibility.first_flaw(player.frame()) == none
+    }
+  }
+}
+
+test "the request for more room is light on dark, even where it's wrapped or cut short" {
+  var player = Player.new(1)
+  player.session.resize(each((1, 1), (12, 3), (40, 10), (79, 24), (200, 23)))
+  expect legibility.first_flaw(player.frame()) == none
+}
+
 type Action = spin(Push) | grab | serve(Place) | idle(seconds: u8)
 
 test "whatever is pressed, the screen can be drawn and nobody's coat goes missing" (
@@ -261,6 +293,7 @@ test "whatever is pressed, the screen can be drawn and nobody's coat goes missin
     }
 
     player.wait(150ms)
+    expect legibility.first_flaw(player.frame()) == none
     (rail, counter) = (player.app.game.rail, player.app.game.counter)
     expect rail.whereabouts.count(place => place == :handed_over) == counter.signatures()
     for delegate in counter.queue + [0, 1, 2].filter_map(place => counter.at(place)) {
