@@ -1,5 +1,8 @@
 # Notes
 
+## Open questions
+- **Should the dark background override `NO_COLOR`?** We take it that it shouldn't. With that variable set, the game has no colors at all, so all its text is in the terminal's own, on the terminal's own background.
+
 ## Rules that must always hold
 1. A clause advances only while the two delegates who hold its halves are side by side and still patient.
 2. A concession passes from one person to another only through a finished conversation.
@@ -10,6 +13,8 @@
 7. The treaty says what really happened at my counter.
 8. Every tap of an arrow moves the rail by its full amount, unless I stop the rail or it's taken for a held key, by the rule in README.md.
 9. A held arrow never winds the rail up.
+10. What I can read in the game doesn't depend on my terminal's background.
+11. However the game ends, my terminal gets its own colors back.
 
 ## Other rules
 - A delegate holds at most one concession. Neighbors with no clause to settle make small talk, and swap what they hold when it finishes.
@@ -27,6 +32,7 @@
 - Space stops the rail. Taking a second coat sends the first back to its own hook.
 - A wrong coat stays in hand. Serving with empty hands, or at an empty place, costs nothing.
 - Only a different arrow, or a gap of 0.15 seconds, ends a run of arrows. Other keys don't. The gap is real time, so time in a pause counts.
+- The game's red, yellow and green are fixed shades, and not the theme's. A terminal with only 16 colors shows the nearest of its own, on its black.
 - The clock stops during the briefing, in a pause, and while the window is too small.
 - The treaty shows an unfinished clause as far as its words had got, and doesn't count it.
 - Ctrl-C, or quitting before the cloakroom opens, prints no treaty.

@@ -6,7 +6,7 @@ A game for the terminal. Fetch coats from a revolving rail at a failed summit, a
     tmp/main                # a random summit
     tmp/main --seed 1815    # the summit with this number, which is printed on its treaty
 
-It needs a terminal of at least 80 by 24 that shows Unicode.
+It needs a terminal of at least 80 by 24 that shows Unicode. Whatever the terminal's colors, it fills the window with light text on a dark background of its own, unless `NO_COLOR` is set. The terminal gets its colors back at the end, and the treaty is plain text.
 
 ## How to play
 | Key | What it does |
@@ -41,4 +41,4 @@ Serve everyone at once and nothing gets settled. It pays to fetch a coat during 
 Every summit can be won in full. Before one is dealt, an imaginary attendant who takes 5 seconds a coat has to settle all six clauses and get everyone home. That the real rail is quick enough for this is only tested.
 
 ## What's only tested
-The keys and their timing, passing each arrow on to the rail, the clock and pausing, all that's on the screen, the wording and lists of the treaty, who makes small talk and when, the queue stepping up, that an arrow is worth one hook or five, and that a held arrow keeps the rail turning.
+The keys and their timing, passing each arrow on to the rail, the clock and pausing, all that's on the screen and its colors, putting the terminal back, the wording and lists of the treaty, who makes small talk and when, the queue stepping up, that an arrow is worth one hook or five, and that a held arrow keeps the rail turning.

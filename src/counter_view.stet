@@ -3,7 +3,7 @@ import extra/tui { Frame, Style }
 import ./counter { Counter, Delegate, Event, Patience, Place, place_count }
 import ./countries { Country }
 import ./game { Game }
-import ./stage { bad, brass, faint, good, plain, put_centered, strong }
+import ./stage { bad, brass, faint, good, green, plain, put_centered, red, strong, yellow }
 import ./ticks
 
 const queue_row = 1
@@ -20,10 +20,10 @@ const bar_width = 14
 const seconds_per_cell = 5
 
 table temper(seconds_left: Int) -> (Str, tui.Color) {
-  0..=5   => ("(>_<)", :red)
-  6..=10  => ("(ò_ó)", :red)
-  11..=20 => ("(¬_¬)", :yellow)
-  else    => ("(•_•)", :green)
+  0..=5   => ("(>_<)", red)
+  6..=10  => ("(ò_ó)", red)
+  11..=20 => ("(¬_¬)", yellow)
+  else    => ("(•_•)", green)
 }
 
 fn seconds(patience: Patience) -> Int { patience.ceil_div(ticks.per_second) }
@@ -77,7 +77,7 @@ fn draw_delegate(edit frame: Frame, left: Int, delegate: Delegate) {
   seconds_left = seconds(delegate.patience)
   (face, color) = temper(seconds_left)
   frame.put(left, figure_row, delegate.country.hat, style)
-  frame.put(left, figure_row + 1, face, if color == :red { bad } else { plain })
+  frame.put(left, figure_row + 1, face, if color == red { bad } else { plain })
   frame.put(left, figure_row + 2, "▟█▼█▙", style)
 
   column = left + 7

@@ -17,6 +17,10 @@ pub data App { game: Game, phase: Phase = :briefing, arrows: Arrows = Arrows.new
 
 // This runs again after every key or timer, so the state changes only inside a handler.
 pub fn show(edit app: App) {
+  ui.column(width: :fill, height: :fill, style: stage.base, () => fill_window(edit app))
+}
+
+fn fill_window(edit app: App) {
   ui.with_size((columns, rows) => {
     // Nobody loses patience while the player can't see them.
     if columns < stage.width or rows < stage.height { return ask_for_room() }
