@@ -28,6 +28,7 @@
 - A conversation gets its tick before patience does, so a delegate's last tick can still finish it.
 - The next in the queue steps up about a second after a place is vacated.
 - No more than two clauses are ever waiting for a half that's further back in the queue.
+- Each summit number deals the same summit in every version of the game.
 - The first four tickets are never smudged.
 - Space stops the rail. Taking a second coat sends the first back to its own hook.
 - A wrong coat stays in hand. Serving with empty hands, or at an empty place, costs nothing.

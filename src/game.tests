@@ -1,3 +1,5 @@
+import codec
+import sha256
 import ./counter { Departure }
 import ./rehearsal
 
@@ -111,4 +113,17 @@ test "brisk service gets everybody home, and settles nothing" (seed: u32) {
 
   expect game.counter.departures.count(departure => departure.mood == :content) == 14
   expect game.counter.agenda.all(clause => game.counter.is_lost(clause))
+}
+
+// Returns a short hash of all that a summit's number decides.
+fn fingerprint(seed: u32) -> Text {
+  game = Game.new(seed)
+  var hash = sha256.Sha256.new()
+  hash.add("{game.rail.coats} {game.counter.agenda} {game.counter.queue}")
+  codec.hex(hash.digest()[..4])
+}
+
+test "each summit number deals the summit that it always has" {
+  expect [1, 42, 1815, 4294967295].map(seed => fingerprint(u32(seed)))
+    == ["7869bb47", "44248cc7", "6f2e0bcf", "fd43615c"]
 }
