@@ -32,7 +32,7 @@
 - The first four tickets are never smudged.
 - Space stops the rail. Taking a second coat sends the first back to its own hook.
 - A wrong coat stays in hand. Serving with empty hands, or at an empty place, costs nothing.
-- Only a different arrow, or a gap of 0.15 seconds, ends a run of arrows. Other keys don't. The gap is real time, so time in a pause counts.
+- Only a different arrow, or a gap of 0.15 seconds or more, ends a run of arrows. Other keys don't. The gap is real time, so time in a pause counts.
 - The game's red, yellow and green are fixed shades, and not the theme's. A terminal with only 16 colors shows the nearest of its own, on its black.
 - The clock stops during the briefing, in a pause, and while the window is too small.
 - The treaty shows an unfinished clause as far as its words had got, and doesn't count it.

@@ -35,7 +35,7 @@ Serve everyone at once and nothing gets settled. It pays to fetch a coat during 
 - Every ticket that's dealt matches exactly one coat, and no two match the same one. A delegate signs exactly when they're offered the coat that matches theirs.
 - A coat stays on its hook until you grab at that hook, and you carry one at most.
 - Each tick takes one tick of patience from everyone at the counter. Waiting, or a wrong coat, makes a delegate leave only when it uses up all of their patience.
-- A press of an arrow is taken for a held key exactly when the rule above says so. Any other press adds its full amount to the rail's journey, and turning never changes where that ends. A held arrow never adds to the journey so that four of its moves are left to make.
+- A press of an arrow is taken for a held key exactly when the rule above says so. Any other press adds its full amount to the rail's journey, and turning never changes where that ends. A held press either adds nothing, or leaves the rail less than four of its moves to make in that direction.
 
 ## What's checked at run time
 Every summit can be won in full. Before one is dealt, an imaginary attendant who takes 5 seconds a coat has to settle all six clauses and get everyone home. That the real rail is quick enough for this is only tested.
