@@ -61,6 +61,11 @@ pub type Counter {
     @small_talk[pair] == 0 or (@places[pair] is :taken(_) and @places[pair + 1] is :taken(_))
   }
 
+  // There's one of each half at most, and settling its clause uses it up.
+  claim every concession: Concession {
+    copies_of(self, concession) <= if @is_settled(concession.clause) { 0 } else { 1 }
+  }
+
   // A clause advances only while its holders are side by side and patient, and never goes back.
   claim every pub method {
     every clause: Clause {
@@ -90,6 +95,10 @@ pub type Counter {
   }
 
 pub fn Counter.new(take queue: List<Delegate>) -> Counter {
+  proved require every concession: Concession {
+    queue.count(delegate => delegate.concession == concession) <= 1
+  }
+
   claim result.queue == old queue
 
   var agenda = List<Clause>()
@@ -214,12 +223,15 @@ fn Counter.converse(edit self) -> Event? {
 }
 
 fn Counter.negotiate(edit self, pair: Pair, clause: Clause) -> Event? {
+  proved require can_negotiate(self, pair, clause)
+
   left = try @at(pair)
   right = try @at(pair + 1)
   (first, second) = if left.concession?.half == :first { (left, right) } else { (right, left) }
   progress = @progress(clause) + 1
-  @drafts[clause] = Draft { clause, progress, first: first.country, second: second.country }
-  if not @is_settled(clause) { return none }
+  draft = Draft { clause, progress, first: first.country, second: second.country }
+  @drafts[clause] = draft
+  if not draft.is_settled() { return none }
 
   @places[pair] = :taken(Delegate { ..left, concession: none })
   @places[pair + 1] = :taken(Delegate { ..right, concession: none })

@@ -67,6 +67,10 @@ fn shuffled(edit rng: random.Rng, rail: Rail) -> Counter {
   var queue = List<Delegate>()
   for turn, country in countries {
     invariant queue.size == turn
+    invariant every half: Concession {
+      queue.count(delegate => delegate.concession == half) == concessions[..turn].count_of(half)
+    }
+
     invariant every i in 0..turn {
       every hook: Hook { is_coat_of(queue[i], rail, hook) == (hook == hooks[i]) }
     }
@@ -91,8 +95,17 @@ fn shuffled(edit rng: random.Rng, rail: Rail) -> Counter {
 // Returns what each delegate holds, in the order of the queue. Two places can be given to halves
 // that wait for their partners, but a third would block the counter, so there's never a third.
 fn deal_concessions(edit rng: random.Rng, delegate_count: Size) -> List<Concession?> {
+  claim every half: Concession { result.count_of(half) <= 1 }
+
   var dealt = List<Concession?>(), owed = List<Concession>()
-  for clause in rng.sample(Clause.all, clause_count) {
+  agenda = rng.sample(Clause.all, clause_count)
+  for turn, clause in agenda {
+    invariant every half: Concession {
+      dealt.count_of(half) + owed.count_of(half)
+        <= if agenda[..turn].has(half.clause) { 1 } else { 0 }
+    }
+
+    prove not agenda[..turn].has(clause)
     if owed.size == 2 { dealt.push(owed.remove(rng.below(2))) }
 
     var halves: List<Concession> = clauses.Half.all.map(half => Concession { clause, half })
@@ -102,9 +115,18 @@ fn deal_concessions(edit rng: random.Rng, delegate_count: Size) -> List<Concessi
   }
 
   rng.shuffle(edit owed)
-  for half in owed { dealt.push(half) }
+  for turn, half in owed {
+    invariant every other: Concession { dealt.count_of(other) + owed[turn..].count_of(other) <= 1 }
+
+    dealt.push(half)
+  }
 
   // The rest come empty-handed, but not at either end, where they'd make no difference.
-  while dealt.size < delegate_count { dealt.insert(rng.between(3, dealt.size - 1), none) }
+  while dealt.size < delegate_count {
+    invariant every half: Concession { dealt.count_of(half) <= 1 }
+
+    dealt.insert(rng.between(3, dealt.size - 1), none)
+  }
+
   dealt
 }
