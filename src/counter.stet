@@ -94,6 +94,11 @@ pub type Counter {
     }
   }
 
+  // Nor does one vanish.
+  claim every pub method {
+    every concession: Concession { is_accounted_for(old self, self, concession) }
+  }
+
 pub fn Counter.new(take queue: List<Delegate>) -> Counter {
   proved require every concession: Concession {
     queue.count(delegate => delegate.concession == concession) <= 1
@@ -141,6 +146,8 @@ pub fn Counter.is_triumph(self) -> Bool {
 
 // A clause is lost once either half has left the building.
 pub fn Counter.is_lost(self, clause: Clause) -> Bool {
+  claim result == (not @is_settled(clause) and not has_both_halves(self, clause))
+
   queuing = @queue.count(delegate => delegate.concession?.clause == clause)
   waiting =
     @places.count(place => place is :taken(delegate) and delegate.concession?.clause == clause)
@@ -149,6 +156,13 @@ pub fn Counter.is_lost(self, clause: Clause) -> Bool {
 
 // Every pair includes the delegate in the middle, so there's one conversation at a time.
 pub fn Counter.conversation(self) -> Conversation? {
+  claim every pair: Pair { (result == :small_talk(pair)) == is_chatting(self, pair) }
+  claim every pair: Pair {
+    every clause: Clause {
+      (result == :negotiation(pair, clause)) == can_negotiate(self, pair, clause)
+    }
+  }
+
   if @shared_clause(0) is some(clause) { return :negotiation(0, clause) }
   if @shared_clause(1) is some(clause) { return :negotiation(1, clause) }
 
@@ -163,6 +177,18 @@ pub fn Counter.tick(edit self) -> List<Event> {
     if is_on_the_table(old self, clause) { @progress(clause) == (old self).progress(clause) + 1 }
   }
 
+  // So do the neighbors whose turn it is to make small talk, and nobody else.
+  claim every pair: Pair {
+    if stays(old self, self, pair) and stays(old self, self, pair + 1) {
+      @small_talk[pair] == (old @small_talk)[pair] + if is_chatting(old self, pair) { 1 } else { 0 }
+    }
+  }
+
+  // A finished swap gives each neighbor what the other held, and a handshake uses up both halves.
+  claim every place: Place {
+    if stays(old self, self, place) { held_at(self, place) == held_after_talk(old self, place) }
+  }
+
   claim every place: Place { loses_patience(old self, self, place, 1) }
   claim @signatures() == (old self).signatures()
 
@@ -170,6 +196,7 @@ pub fn Counter.tick(edit self) -> List<Event> {
   if @converse() is some(event) { events.push(event) }
   spec talked = self
   prove every place: Place { loses_patience(old self, talked, place, 0) }
+  prove every place: Place { held_at(talked, place) == held_after_talk(old self, place) }
   for place in 0..place_count {
     invariant every done in 0..place { loses_patience(talked, self, done, 1) }
     invariant every later in place..place_count { @places[later] == talked.places[later] }

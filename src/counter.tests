@@ -105,6 +105,19 @@ test "small talk swaps concessions when it finishes, and only once" {
   expect counter.run(400).is_empty() and counter.clauses_held() == [:navy, :moon, none]
 }
 
+test "a swap on a delegate's last tick still counts, and they leave with what they were given" {
+  var counter = seated([
+    holder(:snubia, :moon, :first, 5),
+    holder(:ennuy, :navy, :first),
+    delegate(:pomerell),
+    holder(:bravado, :moon, :second),
+    holder(:quibbland, :navy, :second),
+  ])
+  expect counter.run(100)
+    == [:swapped(:snubia, :ennuy), :lost(Departure { country: :snubia, mood: :angry }, :navy)]
+  expect counter.is_lost(:navy) and not counter.is_lost(:moon)
+}
+
 test "small talk that's cut short passes nothing, and a newcomer starts from the beginning" {
   var counter = seated([
     holder(:snubia, :moon, :first),

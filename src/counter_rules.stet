@@ -73,6 +73,11 @@ spec fn copies_at(occupancy: Occupancy, concession: Concession) -> Int {
   if occupancy is :taken(delegate) and delegate.concession == concession { 1 } else { 0 }
 }
 
+spec fn has_both_halves(counter: Counter, clause: Clause) -> Bool {
+  copies_of(counter, Concession { clause, half: :first }) > 0
+    and copies_of(counter, Concession { clause, half: :second }) > 0
+}
+
 // The delegate at this place has this much less patience, and has left only if that was all of it.
 spec fn loses_patience(before: Counter, after: Counter, place: Place, amount: Int) -> Bool {
   :taken(was) = before.places[place] else return true
@@ -81,4 +86,63 @@ spec fn loses_patience(before: Counter, after: Counter, place: Place, amount: In
   } else {
     was.patience <= amount
   }
+}
+
+spec fn has_a_clause(counter: Counter, pair: Pair) -> Bool {
+  counter.places[pair] is :taken(left)
+    and left.concession is some(half)
+    and can_negotiate(counter, pair, half.clause)
+}
+
+// These neighbors haven't swapped yet, and one of them has something to pass on.
+spec fn could_chat(counter: Counter, pair: Pair) -> Bool {
+  counter.places[pair] is :taken(left)
+    and counter.places[pair + 1] is :taken(right)
+    and counter.small_talk[pair] < ticks_to_swap
+    and (left.concession is not none or right.concession is not none)
+}
+
+// A clause comes first, then the small talk that has gone on for longer, and then the left pair's.
+spec fn is_chatting(counter: Counter, pair: Pair) -> Bool {
+  lead = counter.small_talk[pair] - counter.small_talk[1 - pair]
+  not has_a_clause(counter, 0)
+    and not has_a_clause(counter, 1)
+    and could_chat(counter, pair)
+    and (not could_chat(counter, 1 - pair) or lead > 0 or (lead == 0 and pair == 0))
+}
+
+spec fn is_about_to_swap(counter: Counter, pair: Pair) -> Bool {
+  is_chatting(counter, pair) and counter.small_talk[pair] == ticks_to_swap - 1
+}
+
+spec fn is_about_to_settle(counter: Counter, clause: Clause) -> Bool {
+  is_on_the_table(counter, clause) and counter.progress(clause) == clauses.ticks_to_settle - 1
+}
+
+spec fn held_at(counter: Counter, place: Place) -> Concession? {
+  if counter.places[place] is :taken(delegate) { delegate.concession } else { none }
+}
+
+// What the delegate at this place will hold after one more tick of conversation.
+spec fn held_after_talk(counter: Counter, place: Place) -> Concession? {
+  if place > 0 and is_about_to_swap(counter, place - 1) { return held_at(counter, place - 1) }
+  if place < 2 and is_about_to_swap(counter, place) { return held_at(counter, place + 1) }
+  held = held_at(counter, place)
+  if held is some(half) and is_about_to_settle(counter, half.clause) { none } else { held }
+}
+
+// The half is still in the building if it was before, unless its clause has used it up, or
+// somebody has left with it.
+spec fn is_accounted_for(before: Counter, after: Counter, half: Concession) -> Bool {
+  copies_of(after, half) == copies_of(before, half)
+    or after.is_settled(half.clause)
+    or leaves_with(before, after, 0, half)
+    or leaves_with(before, after, 1, half)
+    or leaves_with(before, after, 2, half)
+}
+
+// A delegate's last tick can finish a swap, so they may leave with what their neighbor held.
+spec fn leaves_with(before: Counter, after: Counter, place: Place, half: Concession) -> Bool {
+  after.places[place] is :vacant(_)
+    and (held_at(before, place) == half or held_after_talk(before, place) == half)
 }
