@@ -74,6 +74,20 @@ pub type Counter {
     }
   }
 
+  // A clause binds the two countries that held its halves, and is final once it's settled.
+  claim every clause: Clause {
+    @drafts.get(clause) is none or @drafts.get(clause)?.clause == clause
+  }
+  claim every pub method {
+    every clause: Clause { is_drafted_fairly(old self, self, clause) }
+  }
+
+  claim every pub method {
+    every clause: Clause {
+      if (old self).is_settled(clause) { @drafts.get(clause) == (old @drafts).get(clause) }
+    }
+  }
+
   // A concession changes hands only on the last tick of a whole conversation.
   claim every pub method {
     every place: Place { holds_fairly(old self, self, place) }
@@ -105,6 +119,7 @@ pub fn Counter.new(take queue: List<Delegate>) -> Counter {
   }
 
   claim result.queue == old queue
+  claim result.drafts.is_empty()
 
   var agenda = List<Clause>()
   for delegate in queue {
@@ -134,6 +149,8 @@ pub fn Counter.signatures(self) -> Size {
 pub fn Counter.progress(self, clause: Clause) -> Size { @drafts.get(clause)?.progress else 0 }
 
 pub fn Counter.is_settled(self, clause: Clause) -> Bool {
+  claim result == (@progress(clause) >= 8 * ticks.per_second)
+
   @drafts.get(clause) is some(draft) and draft.is_settled()
 }
 

@@ -19,6 +19,23 @@ spec fn is_on_the_table(counter: Counter, clause: Clause) -> Bool {
   can_negotiate(counter, 0, clause) or can_negotiate(counter, 1, clause)
 }
 
+spec fn is_held_by(counter: Counter, clause: Clause, half: clauses.Half, country: Country) -> Bool {
+  any place: Place {
+    counter.places[place] is :taken(delegate)
+      and delegate.country == country
+      and delegate.concession == Concession { clause, half }
+  }
+}
+
+// A draft changes only as it advances, and then names the countries that held each half.
+spec fn is_drafted_fairly(before: Counter, after: Counter, clause: Clause) -> Bool {
+  after.drafts.get(clause) == before.drafts.get(clause)
+    or (after.drafts.get(clause) is some(draft)
+      and draft.progress == before.progress(clause) + 1
+      and is_held_by(before, clause, :first, draft.first)
+      and is_held_by(before, clause, :second, draft.second))
+}
+
 // Small talk is counted a tick at a time, and only while the same two people stay.
 spec fn counts_small_talk_fairly(before: Counter, after: Counter, pair: Pair) -> Bool {
   after.small_talk[pair] == 0

@@ -1,6 +1,7 @@
 import ./clauses { Concession, Half }
 import ./counter { Delegate, Event, Place }
 import ./game { Game }
+import ./rehearsal
 
 fn is_walkout(event: Event, country: Country) -> Bool {
   event == :stormed_off(country) or (event is :lost(departure, _) and departure.country == country)
@@ -56,21 +57,75 @@ test "the treaty has what was settled, what was cut short, and who signed" {
     """
 }
 
-test "the treaty agrees with what the attendant saw" (seed: u32, services: List<(u8, Place)>) {
-  var counter = Game.new(seed).counter, seen = List<Event>(), signed = List<Country>()
-  for (delay, place) in services {
-    for _ in 0..Int(delay) { seen.append(counter.tick()) }
-    if counter.at(place) is some(delegate) { signed.push(delegate.country) }
-    _ = counter.send_home(place)
+// Returns the country at the counter that holds this half.
+fn holder_of(counter: Counter, clause: Clause, half: Half) -> Country? {
+  waiting = [0, 1, 2].filter_map(place => counter.at(place))
+  waiting.first_where(delegate => delegate.concession == Concession { clause, half })?.country
+}
+
+// An attendant's own record of the evening, which is kept without looking at the drafts.
+data Diary {
+  seen: List<Event> = [],
+  signed: List<Country> = [],
+  articles: Map<Clause, Text> = Map(),
+}
+
+fn Diary.watch_tick(edit self, edit counter: Counter) {
+  holders = counter.agenda.map(
+    clause => (clause, holder_of(counter, clause, :first), holder_of(counter, clause, :second))
+  )
+  events = counter.tick()
+  for (clause, first, second) in holders {
+    if not events.has(:settled(clause)) { continue }
+    (some(one), some(other)) = (first, second) else panic("it was settled without both halves")
+    @articles[clause] =
+      "    {one.title} {clause.first},\n    and {other.title} {clause.second}.\n\n"
   }
 
+  @seen.append(events)
+}
+
+fn Diary.serve(edit self, edit counter: Counter, place: Place) {
+  if counter.at(place) is some(delegate) { @signed.push(delegate.country) }
+  _ = counter.send_home(place)
+}
+
+test "the treaty agrees with what the attendant saw" (seed: u32, services: List<(u8, Place)>) {
+  var counter = Game.new(seed).counter, diary = Diary {}
+  for (delay, place) in services {
+    for _ in 0..Int(delay) { diary.watch_tick(edit counter) }
+    diary.serve(edit counter, place)
+  }
+
+  check_treaty(counter, seed, diary)
+}
+
+// Random service settles few clauses, and hardly ever a late one.
+test "the treaty of a summit that's won names the two countries in all six articles" (seed: u32) {
+  set_time_limit(120s)
+  var counter = Game.new(seed).counter, diary = Diary {}
+  while not counter.is_deserted() {
+    place = rehearsal.next_to_leave(counter) else {
+      diary.watch_tick(edit counter)
+      continue
+    }
+
+    for _ in 0..100 { diary.watch_tick(edit counter) }
+    while rehearsal.is_negotiating(counter, place) { diary.watch_tick(edit counter) }
+    if rehearsal.can_be_spared(counter, place) { diary.serve(edit counter, place) }
+  }
+
+  expect diary.articles.size == 6
+  check_treaty(counter, seed, diary)
+}
+
+fn check_treaty(counter: Counter, seed: u32, diary: Diary) {
+  Diary { seen, signed, articles } = diary
   text = document(counter, seed)
   expect text.lines().all(line => line.size <= page_width)
   for clause in counter.agenda {
     expect text.contains(". {clause.title}\n") == seen.has(:settled(clause))
-    if seen.has(:settled(clause)) {
-      expect text.contains("{clause.first},\n") and text.contains("{clause.second}.\n")
-    }
+    if articles.get(clause) is some(words) { expect text.contains(". {clause.title}\n{words}") }
   }
 
   paragraphs = text.split_text("\n\n").map(paragraph => paragraph.replace("\n", " "))
