@@ -113,13 +113,19 @@ pub type Counter {
     every concession: Concession { is_accounted_for(old self, self, concession) }
   }
 
+  // Nobody is lost on the way from the queue to the door, or counted twice.
+  claim every pub method {
+    every country: Country { @appearances(country) == (old self).appearances(country) }
+  }
+
 pub fn Counter.new(take queue: List<Delegate>) -> Counter {
   proved require every concession: Concession {
     queue.count(delegate => delegate.concession == concession) <= 1
   }
 
   claim result.queue == old queue
-  claim result.drafts.is_empty()
+  claim result.drafts.is_empty() and result.departures.is_empty()
+  claim every place: Place { result.places[place] is :vacant(_) }
 
   var agenda = List<Clause>()
   for delegate in queue {
@@ -208,6 +214,7 @@ pub fn Counter.tick(edit self) -> List<Event> {
 
   claim every place: Place { loses_patience(old self, self, place, 1) }
   claim @signatures() == (old self).signatures()
+  claim @departures == old @departures + walkouts(old self, place_count)
 
   var events = List<Event>()
   if @converse() is some(event) { events.push(event) }
@@ -217,6 +224,7 @@ pub fn Counter.tick(edit self) -> List<Event> {
   for place in 0..place_count {
     invariant every done in 0..place { loses_patience(talked, self, done, 1) }
     invariant every later in place..place_count { @places[later] == talked.places[later] }
+    invariant @departures == old @departures + walkouts(old self, place)
 
     if @wait(place) is some(event) { events.push(event) }
   }
@@ -229,6 +237,12 @@ pub fn Counter.send_home(edit self, place: Place) -> Event? {
   claim @places[place] is :vacant(_)
   claim @signatures() == (old self).signatures() + if (old self).at(place) is none { 0 } else { 1 }
   claim every other: Place { other == place or @places[other] == (old @places)[other] }
+  claim @departures
+    == if (old self).at(place) is some(delegate) {
+      old @departures + [Departure { country: delegate.country, mood: :content }]
+    } else {
+      old @departures
+    }
 
   @leave(place, :content)
 }
@@ -236,6 +250,7 @@ pub fn Counter.send_home(edit self, place: Place) -> Event? {
 // The delegate at this place has been offered someone else's coat.
 pub fn Counter.offend(edit self, place: Place) -> Event? {
   claim @signatures() == (old self).signatures()
+  claim @departures == old @departures + walkout(old self, place, wrong_coat_penalty)
   claim every other: Place {
     loses_patience(old self, self, other, if other == place { wrong_coat_penalty } else { 0 })
   }
@@ -295,6 +310,8 @@ fn Counter.chat(edit self, pair: Pair) -> Event? {
 
 // One tick passes at this place.
 fn Counter.wait(edit self, place: Place) -> Event? {
+  claim @departures == old @departures + walkout(old self, place, 1)
+
   :vacant(delay) = @places[place] else return @wear_patience(place, 1)
   if delay > 0 {
     @places[place] = :vacant(delay - 1)

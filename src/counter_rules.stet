@@ -163,3 +163,32 @@ spec fn leaves_with(before: Counter, after: Counter, place: Place, half: Concess
   after.places[place] is :vacant(_)
     and (held_at(before, place) == half or held_after_talk(before, place) == half)
 }
+
+// The delegate at this place as a departure, if losing this much patience is the last straw.
+spec fn walkout(counter: Counter, place: Place, amount: Int) -> [Departure] {
+  :taken(delegate) = counter.places[place] else return []
+  if delegate.patience > amount {
+    []
+  } else {
+    [Departure { country: delegate.country, mood: :angry }]
+  }
+}
+
+// Those at the first few places who are on their last tick, from the left.
+spec fn walkouts(counter: Counter, places: Int) -> [Departure] {
+  if not 1 <= places <= place_count { return [] }
+  walkouts(counter, places - 1) + walkout(counter, places - 1, 1)
+}
+
+// How many times a country is in the queue, at the counter or among those who have left.
+pub spec fn Counter.appearances(self, country: Country) -> Int {
+  @queue.count(delegate => delegate.country == country)
+    + appearances_at(@places[0], country)
+    + appearances_at(@places[1], country)
+    + appearances_at(@places[2], country)
+    + @departures.count(departure => departure.country == country)
+}
+
+spec fn appearances_at(occupancy: Occupancy, country: Country) -> Int {
+  if occupancy is :taken(delegate) and delegate.country == country { 1 } else { 0 }
+}

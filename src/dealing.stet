@@ -47,6 +47,7 @@ pub spec fn has_a_coat_each(queue: [Delegate], rail: Rail) -> Bool {
 // About one shuffle in three gets through its rehearsal.
 pub fn deal(edit rng: random.Rng, rail: Rail) -> Counter {
   claim has_a_coat_each(result.queue, rail)
+  claim every country: Country { result.appearances(country) == 1 }
 
   loop {
     counter = shuffled(edit rng, rail)
@@ -56,9 +57,12 @@ pub fn deal(edit rng: random.Rng, rail: Rail) -> Counter {
 
 fn shuffled(edit rng: random.Rng, rail: Rail) -> Counter {
   claim has_a_coat_each(result.queue, rail)
+  claim every country: Country { result.appearances(country) == 1 }
 
   var countries: List<Country> = copy Country.all
+  prove every country: Country { countries.count_of(country) == 1 } by { cases country }
   rng.shuffle(edit countries)
+  prove every country: Country { countries.count_of(country) == 1 }
   var hooks: List<Hook> = List.filled_by(hook_count, hook => hook)
   rng.shuffle(edit hooks)
 
@@ -67,6 +71,10 @@ fn shuffled(edit rng: random.Rng, rail: Rail) -> Counter {
   var queue = List<Delegate>()
   for turn, country in countries {
     invariant queue.size == turn
+    invariant every other: Country {
+      queue.count(delegate => delegate.country == other) == countries[..turn].count_of(other)
+    }
+
     invariant every half: Concession {
       queue.count(delegate => delegate.concession == half) == concessions[..turn].count_of(half)
     }

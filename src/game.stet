@@ -2,6 +2,7 @@
 import random
 import ./coats { Hook }
 import ./counter { Counter, Event, Place }
+import ./countries { Country }
 import ./dealing
 import ./motor { Motor, Push }
 import ./rail { Rail }
@@ -13,6 +14,9 @@ pub type Game {
   // The last thing that happened.
   pub readonly news: Event? = none,
 }
+  // Every country is in the queue, at the counter or gone, and never two of those.
+  claim every country: Country { @counter.appearances(country) == 1 }
+
   // Nobody goes home content without being served.
   claim every method except [serve] { @counter.signatures() == (old @counter).signatures() }
 

@@ -1,7 +1,7 @@
 // Writes up whatever the cloakroom produced.
 import extra/tui
 import ./clauses { Clause }
-import ./counter { Counter, Mood, place_count }
+import ./counter { Counter, Departure, Mood, place_count }
 import ./countries { Country }
 
 const page_width = 66
@@ -78,10 +78,20 @@ fn article(counter: Counter, clause: Clause) -> Text {
 }
 
 fn departed(counter: Counter, mood: Mood) -> List<Country> {
+  claim every country: Country {
+    result.count_of(country) == counter.departures.count_of(Departure { country, mood })
+  }
+
   counter.departures.filter(departure => departure.mood == mood).map(departure => departure.country)
 }
 
 fn still_waiting(counter: Counter) -> List<Country> {
+  // With those who have left, that's everybody.
+  claim every country: Country {
+    result.count_of(country) + counter.departures.count(departure => departure.country == country)
+      == counter.appearances(country)
+  }
+
   var waiting = List<Country>()
   for place in 0..place_count {
     if counter.at(place) is some(delegate) { waiting.push(delegate.country) }
