@@ -118,6 +118,12 @@ pub type Counter {
     every country: Country { @appearances(country) == (old self).appearances(country) }
   }
 
+  // Nobody waits for ever: a place is ready within a second, and nothing puts off closing time.
+  claim every place: Place {
+    if @places[place] is :vacant(delay) { delay <= ticks.per_second }
+  }
+  claim every pub method { @max_ticks_left() <= (old self).max_ticks_left() }
+
 pub fn Counter.new(take queue: List<Delegate>) -> Counter {
   proved require every concession: Concession {
     queue.count(delegate => delegate.concession == concession) <= 1
@@ -144,6 +150,8 @@ pub fn Counter.at(self, place: Place) -> Delegate? {
 }
 
 pub fn Counter.is_deserted(self) -> Bool {
+  claim result == (@queue.is_empty() and every place: Place { @places[place] is :vacant(_) })
+
   @queue.is_empty() and @places.all(occupancy => occupancy is :vacant(_))
 }
 
@@ -216,19 +224,16 @@ pub fn Counter.tick(edit self) -> List<Event> {
   claim @signatures() == (old self).signatures()
   claim @departures == old @departures + walkouts(old self, place_count)
 
+  // The queue steps up, and every tick brings closing time nearer.
+  claim every place: Place { steps_up(old self, self, place) }
+  claim (old self).is_deserted() or @max_ticks_left() < (old self).max_ticks_left()
+
   var events = List<Event>()
   if @converse() is some(event) { events.push(event) }
   spec talked = self
-  prove every place: Place { loses_patience(old self, talked, place, 0) }
-  prove every place: Place { held_at(talked, place) == held_after_talk(old self, place) }
-  for place in 0..place_count {
-    invariant every done in 0..place { loses_patience(talked, self, done, 1) }
-    invariant every later in place..place_count { @places[later] == talked.places[later] }
-    invariant @departures == old @departures + walkouts(old self, place)
-
-    if @wait(place) is some(event) { events.push(event) }
-  }
-
+  prove every place: Place { holds_fairly(old self, talked, place) } by { cases place }
+  @pass_time(edit events)
+  prove every place: Place { holds_fairly(old self, self, place) } by { cases place }
   events
 }
 
@@ -275,6 +280,21 @@ fn Counter.can_swap(self, pair: Pair) -> Bool {
 
 // One tick of conversation passes.
 fn Counter.converse(edit self) -> Event? {
+  claim @queue == old @queue and @departures == old @departures
+  claim every place: Place { has_talked(old self, self, place) }
+  claim every pair: Pair {
+    @small_talk[pair] == (old @small_talk)[pair] + Int(is_chatting(old self, pair))
+  }
+
+  claim every clause: Clause {
+    is_drafted_fairly(old self, self, clause)
+      and @progress(clause) == (old self).progress(clause) + Int(is_on_the_table(old self, clause))
+  }
+
+  claim every half: Concession {
+    copies_of(self, half) == if @is_settled(half.clause) { 0 } else { copies_of(old self, half) }
+  }
+
   match try @conversation() {
     :negotiation(pair, clause) => @negotiate(pair, clause)
     :small_talk(pair) => @chat(pair)
@@ -308,9 +328,51 @@ fn Counter.chat(edit self, pair: Pair) -> Event? {
   :swapped(left.country, right.country)
 }
 
+// One tick passes at each place, from the left.
+fn Counter.pass_time(edit self, edit events: List<Event>) {
+  claim identical(@drafts, old @drafts)
+  claim every place: Place { has_waited(old self, self, place) }
+  claim @queue == (old @queue)[min(ready_places(old self, place_count), (old @queue).size)..]
+  claim @departures == old @departures + walkouts(old self, place_count)
+  claim @signatures() == (old self).signatures()
+  claim every pair: Pair {
+    have_stayed = stays(old self, self, pair) and stays(old self, self, pair + 1)
+    @small_talk[pair] == if have_stayed { (old @small_talk)[pair] } else { 0 }
+  }
+
+  claim every half: Concession {
+    copies_of(self, half)
+      == copies_of(old self, half) - copies_walking_out(old self, place_count, half)
+  }
+
+  claim every country: Country { @appearances(country) == (old self).appearances(country) }
+  claim @max_ticks_left() <= (old self).max_ticks_left()
+  claim (old self).is_deserted() or @max_ticks_left() < (old self).max_ticks_left()
+
+  for place in 0..place_count {
+    invariant every done in 0..place { has_waited(old self, self, done) }
+    invariant every later in place..place_count { @places[later] == (old @places)[later] }
+    invariant @queue == (old @queue)[min(ready_places(old self, place), (old @queue).size)..]
+    invariant @departures == old @departures + walkouts(old self, place)
+    invariant every half: Concession {
+      copies_of(self, half) == copies_of(old self, half) - copies_walking_out(old self, place, half)
+    }
+
+    invariant @max_ticks_left() <= (old self).max_ticks_left()
+    invariant @max_ticks_left() < (old self).max_ticks_left()
+      or (ready_places(old self, place) == place and (place == 0 or (old @queue).is_empty()))
+
+    if @wait(place) is some(event) { events.push(event) }
+  }
+}
+
 // One tick passes at this place.
 fn Counter.wait(edit self, place: Place) -> Event? {
   claim @departures == old @departures + walkout(old self, place, 1)
+  claim @max_ticks_left() <= (old self).max_ticks_left()
+  claim if (old @places)[place] != :vacant(0) or not (old @queue).is_empty() {
+    @max_ticks_left() < (old self).max_ticks_left()
+  }
 
   :vacant(delay) = @places[place] else return @wear_patience(place, 1)
   if delay > 0 {

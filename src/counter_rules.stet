@@ -192,3 +192,68 @@ pub spec fn Counter.appearances(self, country: Country) -> Int {
 spec fn appearances_at(occupancy: Occupancy, country: Country) -> Int {
   if occupancy is :taken(delegate) and delegate.country == country { 1 } else { 0 }
 }
+
+// A vacant place counts down, and then goes to the first in the queue, exactly as they were. If
+// several places are ready at once, they're filled from the left.
+spec fn steps_up(before: Counter, after: Counter, place: Place) -> Bool {
+  :vacant(delay) = before.places[place] else return true
+  if delay > 0 { return after.places[place] == :vacant(delay - 1) }
+  turn = ready_places(before, place)
+  if turn < before.queue.size {
+    after.places[place] == :taken(before.queue[turn])
+  } else {
+    after.places[place] == :vacant(0)
+  }
+}
+
+// How many of the first few places are ready for the next delegate.
+spec fn ready_places(counter: Counter, places: Int) -> Size {
+  Int(places > 0 and counter.places[0] == :vacant(0))
+    + Int(places > 1 and counter.places[1] == :vacant(0))
+    + Int(places > 2 and counter.places[2] == :vacant(0))
+}
+
+// The cloakroom is deserted within this many ticks, whatever the attendant does. It allows for
+// everybody using up their patience in turn, and for the time that it takes to step up.
+pub spec fn Counter.max_ticks_left(self) -> Int {
+  @queue.sum(delegate => delegate.patience + ticks_to_step_up + 1)
+    + max_ticks_at(@places[0])
+    + max_ticks_at(@places[1])
+    + max_ticks_at(@places[2])
+}
+
+spec fn max_ticks_at(occupancy: Occupancy) -> Int {
+  match occupancy {
+    :vacant(delay) => delay
+    :taken(delegate) => delegate.patience + ticks_to_step_up
+  }
+}
+
+pub proof fn is_deserted_in_time(counter: Counter) {
+  claim counter.max_ticks_left() >= 0
+  claim if counter.max_ticks_left() == 0 { counter.is_deserted() }
+}
+
+// A tick of conversation changes nothing about a place but what its delegate holds.
+spec fn has_talked(before: Counter, after: Counter, place: Place) -> Bool {
+  :taken(was) = before.places[place] else return after.places[place] == before.places[place]
+  after.places[place] == :taken(Delegate { ..was, concession: held_after_talk(before, place) })
+}
+
+// A tick of waiting changes nothing about a delegate but their patience.
+spec fn has_waited(before: Counter, after: Counter, place: Place) -> Bool {
+  :taken(was) = before.places[place] else return steps_up(before, after, place)
+  if was.patience == 1 { return after.places[place] == :vacant(ticks_to_step_up) }
+  after.places[place] == :taken(Delegate { ..was, patience: was.patience - 1 })
+}
+
+// How many of those at the first few places are on their last tick, and hold this half.
+spec fn copies_walking_out(counter: Counter, places: Int, half: Concession) -> Int {
+  Int(places > 0 and is_walking_out_with(counter.places[0], half))
+    + Int(places > 1 and is_walking_out_with(counter.places[1], half))
+    + Int(places > 2 and is_walking_out_with(counter.places[2], half))
+}
+
+spec fn is_walking_out_with(occupancy: Occupancy, half: Concession) -> Bool {
+  occupancy is :taken(delegate) and delegate.patience == 1 and delegate.concession == half
+}
