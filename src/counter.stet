@@ -118,6 +118,11 @@ pub type Counter {
     every country: Country { @appearances(country) == (old self).appearances(country) }
   }
 
+  // No ticket is ever made up or copied.
+  claim every pub method {
+    every ticket: Ticket { @holders_of(ticket) <= (old self).holders_of(ticket) }
+  }
+
   // Nobody waits for ever: a place is ready within a second, and nothing puts off closing time.
   claim every place: Place {
     if @places[place] is :vacant(delay) { delay <= ticks.per_second }
@@ -242,6 +247,7 @@ pub fn Counter.send_home(edit self, place: Place) -> Event? {
   claim @places[place] is :vacant(_)
   claim @signatures() == (old self).signatures() + if (old self).at(place) is none { 0 } else { 1 }
   claim every other: Place { other == place or @places[other] == (old @places)[other] }
+  claim @queue == old @queue
   claim @departures
     == if (old self).at(place) is some(delegate) {
       old @departures + [Departure { country: delegate.country, mood: :content }]
@@ -346,6 +352,7 @@ fn Counter.pass_time(edit self, edit events: List<Event>) {
   }
 
   claim every country: Country { @appearances(country) == (old self).appearances(country) }
+  claim every ticket: Ticket { @holders_of(ticket) <= (old self).holders_of(ticket) }
   claim @max_ticks_left() <= (old self).max_ticks_left()
   claim (old self).is_deserted() or @max_ticks_left() < (old self).max_ticks_left()
 

@@ -257,3 +257,15 @@ spec fn copies_walking_out(counter: Counter, places: Int, half: Concession) -> I
 spec fn is_walking_out_with(occupancy: Occupancy, half: Concession) -> Bool {
   occupancy is :taken(delegate) and delegate.patience == 1 and delegate.concession == half
 }
+
+// How many of those in the queue and at the counter hold this ticket.
+pub spec fn Counter.holders_of(self, ticket: Ticket) -> Int {
+  @queue.count(delegate => delegate.ticket == ticket)
+    + holders_at(@places[0], ticket)
+    + holders_at(@places[1], ticket)
+    + holders_at(@places[2], ticket)
+}
+
+spec fn holders_at(occupancy: Occupancy, ticket: Ticket) -> Int {
+  if occupancy is :taken(delegate) and delegate.ticket == ticket { 1 } else { 0 }
+}

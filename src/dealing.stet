@@ -3,9 +3,9 @@
 import random
 import ./clauses { Clause, Concession }
 import ./coats { Hook, hook_count }
-import ./counter { Counter, Delegate }
+import ./counter { Counter, Delegate, Place }
 import ./countries { Country }
-import ./rail { Rail }
+import ./rail { Rail, Ticket }
 import ./rehearsal
 import ./ticks
 
@@ -20,18 +20,18 @@ spec fn is_coat_of(delegate: Delegate, rail: Rail, hook: Hook) -> Bool {
   delegate.ticket.matches(hook, rail.coats[hook])
 }
 
-spec fn has_a_coat(delegate: Delegate, rail: Rail) -> Bool {
-  any hook in 0..hook_count { is_coat_of(delegate, rail, hook) }
+pub spec fn has_a_coat(ticket: Ticket, rail: Rail) -> Bool {
+  any hook in 0..hook_count { ticket.matches(hook, rail.coats[hook]) }
 }
 
 proof fn is_found_on(delegate: Delegate, rail: Rail, hook: Hook) {
   require is_coat_of(delegate, rail, hook)
-  claim has_a_coat(delegate, rail)
+  claim has_a_coat(delegate.ticket, rail)
 }
 
 // Every ticket matches exactly one coat, and no two match the same one.
 pub spec fn has_a_coat_each(queue: [Delegate], rail: Rail) -> Bool {
-  (every i in 0..queue.size { has_a_coat(queue[i], rail) }) and every i in 0..queue.size {
+  (every i in 0..queue.size { has_a_coat(queue[i].ticket, rail) }) and every i in 0..queue.size {
     every j in 0..queue.size {
       every a: Hook {
         every b: Hook {
@@ -47,6 +47,7 @@ pub spec fn has_a_coat_each(queue: [Delegate], rail: Rail) -> Bool {
 // About one shuffle in three gets through its rehearsal.
 pub fn deal(edit rng: random.Rng, rail: Rail) -> Counter {
   claim has_a_coat_each(result.queue, rail)
+  claim every place: Place { result.places[place] is :vacant(_) }
   claim every country: Country { result.appearances(country) == 1 }
 
   loop {
@@ -57,6 +58,7 @@ pub fn deal(edit rng: random.Rng, rail: Rail) -> Counter {
 
 fn shuffled(edit rng: random.Rng, rail: Rail) -> Counter {
   claim has_a_coat_each(result.queue, rail)
+  claim every place: Place { result.places[place] is :vacant(_) }
   claim every country: Country { result.appearances(country) == 1 }
 
   var countries: List<Country> = copy Country.all
@@ -93,7 +95,7 @@ fn shuffled(edit rng: random.Rng, rail: Rail) -> Counter {
     })
   }
 
-  prove every i in 0..queue.size { has_a_coat(queue[i], rail) } by {
+  prove every i in 0..queue.size { has_a_coat(queue[i].ticket, rail) } by {
     is_found_on(queue[i], rail, hooks[i])
   }
 

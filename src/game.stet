@@ -5,7 +5,7 @@ import ./counter { Counter, Event, Place }
 import ./countries { Country }
 import ./dealing
 import ./motor { Motor, Push }
-import ./rail { Rail }
+import ./rail { Rail, Ticket }
 
 pub type Game {
   pub readonly rail: Rail,
@@ -17,6 +17,32 @@ pub type Game {
   // Every country is in the queue, at the counter or gone, and never two of those.
   claim every country: Country { @counter.appearances(country) == 1 }
 
+  // All evening, whoever is still waiting has a ticket of their own, which matches a coat.
+  claim every ticket: Ticket {
+    @counter.holders_of(ticket) == 0
+      or (@counter.holders_of(ticket) == 1 and dealing.has_a_coat(ticket, @rail))
+  }
+
+  // It matches no other coat, and no other ticket matches that one.
+  claim every one: Ticket {
+    every other: Ticket {
+      every a: Hook {
+        every b: Hook {
+          if is_claimed_by(@counter, @rail, a, one) and is_claimed_by(@counter, @rail, b, other) {
+            (one == other) == (a == b)
+          }
+        }
+      }
+    }
+  }
+
+  // That coat has never been handed over.
+  claim every ticket: Ticket {
+    every hook: Hook {
+      if is_claimed_by(@counter, @rail, hook, ticket) { @rail.whereabouts[hook] != :handed_over }
+    }
+  }
+
   // Nobody goes home content without being served.
   claim every method except [serve] { @counter.signatures() == (old @counter).signatures() }
 
@@ -26,6 +52,10 @@ pub type Game {
       if (old @rail).whereabouts[hook] == :on_hook { @rail.whereabouts[hook] == :on_hook }
     }
   }
+
+spec fn is_claimed_by(counter: Counter, rail: Rail, hook: Hook, ticket: Ticket) -> Bool {
+  counter.holders_of(ticket) > 0 and ticket.matches(hook, rail.coats[hook])
+}
 
 // The same seed always gives the same evening.
 pub fn Game.new(seed: u32) -> Game {
