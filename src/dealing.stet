@@ -49,6 +49,7 @@ pub fn deal(edit rng: random.Rng, rail: Rail) -> Counter {
   claim has_a_coat_each(result.queue, rail)
   claim every place: Place { result.places[place] is :vacant(_) }
   claim every country: Country { result.appearances(country) == 1 }
+  claim rehearsal.succeeds_with(result)
 
   loop {
     counter = shuffled(edit rng, rail)

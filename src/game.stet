@@ -1,4 +1,6 @@
 // One evening in the cloakroom. This module knows nothing about the screen or the clock.
+part game_rules
+
 import random
 import ./coats { Hook }
 import ./counter { Counter, Event, Place }
@@ -6,6 +8,7 @@ import ./countries { Country }
 import ./dealing
 import ./motor { Motor, Push }
 import ./rail { Rail, Ticket }
+import ./rehearsal
 
 pub type Game {
   pub readonly rail: Rail,
@@ -46,6 +49,10 @@ pub type Game {
   // Nobody goes home content without being served.
   claim every method except [serve] { @counter.signatures() == (old @counter).signatures() }
 
+  // The rail's keys change nothing at the counter, and nothing puts off closing time.
+  claim every method except [serve, tick] { identical(@counter, old @counter) }
+  claim every method { @counter.max_ticks_left() <= (old @counter).max_ticks_left() }
+
   // Only the player's own grab takes a coat off its hook.
   claim every method except [grab] {
     every hook: Hook {
@@ -53,13 +60,11 @@ pub type Game {
     }
   }
 
-spec fn is_claimed_by(counter: Counter, rail: Rail, hook: Hook, ticket: Ticket) -> Bool {
-  counter.holders_of(ticket) > 0 and ticket.matches(hook, rail.coats[hook])
-}
-
 // The same seed always gives the same evening.
 pub fn Game.new(seed: u32) -> Game {
   claim dealing.has_a_coat_each(result.counter.queue, result.rail)
+  claim result.rail.whereabouts.all(place => place == :on_hook)
+  claim rehearsal.succeeds_with(result.counter)
 
   var rng = random.new(seed)
   rail = Rail.new(edit rng)
@@ -67,7 +72,11 @@ pub fn Game.new(seed: u32) -> Game {
   Game { rail, motor: Motor.new(), counter }
 }
 
-pub fn Game.spin(edit self, push: Push, is_held: Bool = false) { @motor.push(push, is_held) }
+pub fn Game.spin(edit self, push: Push, is_held: Bool = false) {
+  claim @motor == after_push(old @motor, push, is_held)
+
+  @motor.push(push, is_held)
+}
 
 // Stops the rail, and takes the coat at the pointer in place of any that's in hand.
 pub fn Game.grab(edit self) {
@@ -77,14 +86,10 @@ pub fn Game.grab(edit self) {
     }
   }
 
+  claim @motor.hook() == (old @motor).hook() and @motor.destination() == @motor.hook()
+
   @motor.brake()
   @rail.reach_for(@motor.hook())
-}
-
-spec fn Game.has_coat_for(self, place: Place) -> Bool {
-  @counter.at(place) is some(delegate)
-    and @rail.carried() is some(hook)
-    and delegate.ticket.matches(hook, @rail.coats[hook])
 }
 
 // Offers the coat in hand to the delegate at this place.
@@ -98,6 +103,19 @@ pub fn Game.serve(edit self, place: Place) {
     @rail.whereabouts == (old @rail).whereabouts
   }
 
+  // The one who's offered a coat is the only one affected, and empty hands affect nobody.
+  claim identical(
+    @counter,
+    if (old self).has_coat_for(place) {
+      after_service(old @counter, place)
+    } else if (old @rail).carried() is not none {
+      after_offense(old @counter, place)
+    } else {
+      old @counter
+    },
+  )
+  claim @motor == old @motor
+
   delegate = @counter.at(place) else return
   if @rail.carried() is none { return }
 
@@ -109,6 +127,12 @@ pub fn Game.serve(edit self, place: Place) {
 }
 
 pub fn Game.tick(edit self) {
+  // One tick of the game is one tick of the counter and of the rail.
+  claim identical(@counter, after_tick(old @counter))
+  claim @motor == after_turning(old @motor)
+  claim @rail == old @rail
+  claim (old @counter).is_deserted() or @counter.max_ticks_left() < (old @counter).max_ticks_left()
+
   @motor.tick()
   if @counter.tick().last() is some(event) { @news = event }
 }

@@ -34,7 +34,15 @@ pub fn Motor.is_still(self) -> Bool { @travel == 0 }
 
 // Returns the hook that's nearest to the pointer.
 pub fn Motor.hook(self) -> Hook {
+  claim (@position - result * steps_per_hook).abs() * 2 < steps_per_hook
+    or (result == 0 and (steps_per_turn - @position) * 2 < steps_per_hook)
+
   ((@position + steps_per_hook / 2) / steps_per_hook).floor_mod(hook_count)
+}
+
+// The hook that will be at the pointer when the rail comes to rest.
+pub spec fn Motor.destination(self) -> Int {
+  ((@position + @travel) / steps_per_hook).floor_mod(hook_count)
 }
 
 pub fn Motor.push(edit self, push: Push, is_held: Bool = false) {
@@ -43,9 +51,18 @@ pub fn Motor.push(edit self, push: Push, is_held: Bool = false) {
 
   // A tap counts in full, however far the rail still has to go.
   claim if not is_held { @travel == old @travel + amount }
+  claim if not is_held {
+    @destination() == ((old self).destination() + push.hooks).floor_mod(hook_count)
+  }
 
   // A held arrow never winds the rail up: it adds nothing, or leaves less than four pushes to go.
   claim if is_held { @travel == old @travel or @travel / amount < 4 }
+
+  // It's dropped only if the rail still has three of its pushes to make, so the rail keeps turning.
+  claim if is_held {
+    @travel
+      == old @travel + if old @travel * amount.sign() >= 3 * amount.abs() { 0 } else { amount }
+  }
 
   steps = push.hooks * steps_per_hook
   is_surplus = is_held and @travel / steps >= max_stored_repeats
@@ -66,6 +83,9 @@ pub fn Motor.tick(edit self) {
 
 // Forgets any pushes, and settles on the nearest hook.
 pub fn Motor.brake(edit self) {
+  claim @position == old @position and @destination() == @hook()
+  claim @travel.abs() * 2 < steps_per_hook
+
   past_hook = @position % steps_per_hook
   @travel = if past_hook <= steps_per_hook / 2 { -past_hook } else { steps_per_hook - past_hook }
 }
