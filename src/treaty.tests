@@ -147,3 +147,66 @@ fn check_treaty(counter: Counter, seed: u32, diary: Diary) {
   handshakes = seen.count(event => event is :settled(_))
   expect text.contains(" {handshakes} of 6 clauses settled, {signed.size} of 14 signatures.")
 }
+
+test title {
+  0 => "A NAPKIN FOUND IN THE CLOAKROOM"
+  1 => "THE CLOAKROOM MEMORANDUM"
+  2 => "THE CLOAKROOM UNDERSTANDING"
+  3 => "THE CLOAKROOM UNDERSTANDING"
+  4 => "THE TREATY OF THE CLOAKROOM"
+  5 => "THE TREATY OF THE CLOAKROOM"
+  6 => "THE GREAT PEACE OF THE CLOAKROOM"
+}
+
+// Plays a whole evening of six clauses, in which only the first few are given time. Once enough
+// have signed, the rest are offended until they go. The third to arrive holds nothing and is served
+// late, so that each clause's holders get the other two places.
+fn evening(settled: Size, signatures: Size) -> Counter {
+  var held = List<Concession?>()
+  for clause in Clause.all[..6] {
+    for half in Half.all { held.push(Concession { clause, half }) }
+  }
+
+  held.insert(2, none)
+  held.push(none)
+  queue = List.filled_by(14, turn => Delegate {
+    country: Country.all[turn],
+    ticket: :numbered(turn),
+    patience: 10_000,
+    concession: held[turn],
+  })
+
+  var counter = Counter.new(queue)
+  while not counter.is_deserted() {
+    _ = counter.tick()
+    for place in 0..3 {
+      delegate = counter.at(place) else continue
+      if place == 2 and not counter.queue.is_empty() { continue }
+      if delegate.concession is some(half) and Int(half.clause) < settled { continue }
+      if counter.signatures() < signatures {
+        _ = counter.send_home(place)
+      } else {
+        while counter.at(place) is not none { _ = counter.offend(place) }
+      }
+    }
+  }
+
+  counter
+}
+
+test "the verdict goes by the clauses that were settled, and whether most countries signed" {
+  (settled, signatures, words) = each(
+    (0, 7, "chiefly on the cloakroom"),
+    (0, 8, "warmly dressed"),
+    (1, 8, "until roughly Thursday"),
+    (3, 14, "until roughly Thursday"),
+    (4, 8, "a promising start"),
+    (5, 14, "a promising start"),
+    (6, 7, "too few signed"),
+    (6, 13, "a few bad colds"),
+    (6, 14, "Peace in our time"),
+  )
+  text = document(evening(settled, signatures), 1)
+  expect text.contains(" {settled} of 6 clauses settled, {signatures} of 14 signatures.\n")
+  expect text.contains(" {title(settled)}\n") and text.contains(words)
+}
