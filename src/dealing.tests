@@ -30,3 +30,20 @@ test "both halves of six clauses are dealt, with no more than two clauses open" 
     expect open <= 2
   }
 }
+
+test "the agenda is in the order that the first halves arrive" (seed: u32) {
+  var rng = random.new(seed)
+  rail = Rail.new(edit rng)
+  counter = shuffled(edit rng, rail)
+  arrivals = counter.agenda.map(
+    clause => counter.queue.find_where(delegate => delegate.concession?.clause == clause)
+      else panic("nobody holds it")
+  )
+  expect arrivals.is_sorted()
+}
+
+test "the first four tickets are never smudged" (seed: u32) {
+  var rng = random.new(seed)
+  rail = Rail.new(edit rng)
+  expect shuffled(edit rng, rail).queue[..4].all(delegate => delegate.ticket is :numbered(_))
+}
