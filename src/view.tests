@@ -1,6 +1,7 @@
 // A Session runs the view with no terminal.
 import ./counter { Place }
 import ./legibility
+import ./readout
 
 const left = "\x1b[D"
 const right = "\x1b[C"
@@ -278,7 +279,7 @@ test "the request for more room is light on dark, even where it's wrapped or cut
 
 type Action = spin(Push) | grab | serve(Place) | idle(seconds: u8)
 
-test "whatever is pressed, the screen can be drawn and nobody's coat goes missing" (
+test "whatever is pressed, the screen shows the game and nobody's coat goes missing" (
   seed: u32,
   actions: List<Action>,
 ) {
@@ -293,7 +294,9 @@ test "whatever is pressed, the screen can be drawn and nobody's coat goes missin
     }
 
     player.wait(150ms)
-    expect legibility.first_flaw(player.frame()) == none
+    frame = player.frame()
+    expect legibility.first_flaw(frame) == none
+    if player.app.phase is :playing { readout.check(frame.text(), player.app.game) }
     (rail, counter) = (player.app.game.rail, player.app.game.counter)
     expect rail.whereabouts.count(place => place == :handed_over) == counter.signatures()
     for delegate in counter.queue + [0, 1, 2].filter_map(place => counter.at(place)) {
@@ -334,4 +337,15 @@ test "a player who reads the tickets and the rail is never told that it's the wr
   }
 
   expect player.app.game.counter.signatures() == 8 and smudged > 0
+}
+
+test "the screen shows the game all evening, and closes only when the last delegate has gone" {
+  set_time_limit(120s)
+  var player = Player.new(each(u32(1), u32(42)))
+  while not player.app.game.counter.is_deserted() {
+    readout.check(player.screen(), player.app.game)
+    for _ in 0..3 * ticks.per_second { player.app.game.tick() }
+  }
+
+  expect player.screen().contains("Enter: print the treaty")
 }
