@@ -2,6 +2,7 @@
 import ./counter { Place }
 import ./legibility
 import ./readout
+import ./treaty
 
 const left = "\x1b[D"
 const right = "\x1b[C"
@@ -348,4 +349,66 @@ test "the screen shows the game all evening, and closes only when the last deleg
   }
 
   expect player.screen().contains("Enter: print the treaty")
+}
+
+fn Player.news(edit self) -> Text { readout.cells(@screen(), 12, 0, 80) }
+
+// Lets the game run until there's something new to report.
+fn Player.next_news(edit self) -> Text {
+  before = @app.game.news
+  while @app.game.news == before and not @app.game.counter.is_deserted() { @app.game.tick() }
+  @news()
+}
+
+test "the news reports swaps, handshakes and walkouts as they happen" {
+  var player = Player.new(1)
+  expect player.news() == ""
+  expect player.next_news() == "Outer Moot and Lower Ulk have swapped what they hold."
+  expect player.next_news() == "A handshake! The Apology clause is settled."
+  expect player.next_news() == "Outer Moot storms off with half of the Herring clause. It is lost!"
+  expect player.next_news() == "Lower Ulk storms off into the rain without a coat!"
+}
+
+test "the news says when a delegate who's served takes a half home" {
+  var player = Player.new(1)
+  player.wait(2s)
+  player.tap([right, right, right], 300ms)
+  player.press(" 1")
+  expect player.news() == "Outer Moot goes home with half of the Apology clause. It is lost!"
+}
+
+test "the news says when a wrong coat is the last straw" {
+  var player = Player.new(1)
+  player.wait(2s)
+  player.press(" 1111111")
+  expect player.news() == `"That is not my coat," says Outer Moot, icily.`
+  player.press("1")
+  expect player.news() == "Outer Moot storms off with half of the Apology clause. It is lost!"
+}
+
+test "a second of the player's time costs a second of patience, whatever is being pressed" {
+  var player = Player.new(1)
+  player.wait(2s)
+  before = player.app.game.counter.at(0)?.patience else panic("nobody is there")
+  player.tap(List.filled(100, each(right, " ", "1", "x")), 30ms)
+  expect player.app.game.counter.at(0)?.patience == before - 3 * 20
+}
+
+test "q quits from a window that's too small, as it says" {
+  var player = Player.new(1, each(Phase.all))
+  player.session.resize((40, 10))
+  expect player.screen().contains("Enlarge") and not player.session.has_quit()
+  player.press("q")
+  expect player.session.has_quit()
+}
+
+test "the closing card has the treaty's own title, tally and verdict" {
+  var player = Player.new(1)
+  while not player.app.game.counter.is_deserted() { player.app.game.tick() }
+  counter = player.app.game.counter
+  expect treaty.settled_count(counter) > 0
+  page = treaty.document(counter, 1).lines().map(line => "{line.trim()}")
+  screen = player.screen()
+  expect [3, 5, 7].map(row => readout.cells(screen, row, 1, 78))
+    == [page[1], page[page.size - 3], page[page.size - 2]]
 }
