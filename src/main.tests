@@ -35,6 +35,27 @@ test "--seed chooses the summit" {
   expect Stdout.out.contains(treaty.document(Game.new(4294967295).counter, 4294967295))
 }
 
+test "the number on a random summit's treaty deals that summit again" {
+  run_as_written()
+  Stdin.after(1s, "\rqq")
+  expect main() == 0
+  rest = Stdout.out.cut_bytes("Summit No. ").1 else panic("the treaty has no number")
+  number = rest.cut('\n').0.trim().to_int() else panic("that isn't a number")
+  expect Stdout.out.contains(treaty.document(Game.new(u32(number)).counter, u32(number)))
+}
+
+test "an evening that runs to its end prints its treaty, after Enter" {
+  set_time_limit(120s)
+  run_as_written()
+  Env.arguments = ["--seed", "1"]
+  Stdin.after(1s, "\r")
+  Stdin.after(10m, "\r")
+  var game = Game.new(1)
+  while not game.counter.is_deserted() { game.tick() }
+  expect main() == 0 and Terminal.mode is :normal
+  expect Stdout.out.ends_with("{treaty.document(game.counter, 1)}\n")
+}
+
 test "a seed that's out of range is refused" {
   Env.arguments = ["--seed", each("-1", "4294967296", "goose")]
   expect main() == 2
