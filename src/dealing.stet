@@ -44,6 +44,16 @@ pub spec fn has_a_coat_each(queue: [Delegate], rail: Rail) -> Bool {
   }
 }
 
+// Since no two tickets match the same coat, no two are alike.
+pub proof fn tickets_are_unique(queue: [Delegate], rail: Rail, ticket: Ticket) {
+  require has_a_coat_each(queue, rail)
+  claim queue.count(delegate => delegate.ticket == ticket) <= 1
+
+  prove every i in 0..queue.size {
+    every j in 0..i { queue[i].ticket != queue[j].ticket }
+  }
+}
+
 // About one shuffle in three gets through its rehearsal.
 pub fn deal(edit rng: random.Rng, rail: Rail) -> Counter {
   claim has_a_coat_each(result.queue, rail)

@@ -69,6 +69,10 @@ pub fn Game.new(seed: u32) -> Game {
   var rng = random.new(seed)
   rail = Rail.new(edit rng)
   counter = dealing.deal(edit rng, rail)
+  prove every ticket: Ticket { counter.holders_of(ticket) <= 1 } by {
+    dealing.tickets_are_unique(counter.queue, rail, ticket)
+  }
+
   Game { rail, motor: Motor.new(), counter }
 }
 
