@@ -235,9 +235,13 @@ pub fn Counter.tick(edit self) -> List<Event> {
 
   var events = List<Event>()
   if @converse() is some(event) { events.push(event) }
+
+  // Only the conversation moves a half. Taking the places one by one keeps both proofs quick.
   spec talked = self
   prove every place: Place { holds_fairly(old self, talked, place) } by { cases place }
   @pass_time(edit events)
+
+  // A swap is still fair if the giver has now left.
   prove every place: Place { holds_fairly(old self, self, place) } by { cases place }
   events
 }

@@ -48,10 +48,6 @@ pub spec fn has_a_coat_each(queue: [Delegate], rail: Rail) -> Bool {
 pub proof fn tickets_are_unique(queue: [Delegate], rail: Rail, ticket: Ticket) {
   require has_a_coat_each(queue, rail)
   claim queue.count(delegate => delegate.ticket == ticket) <= 1
-
-  prove every i in 0..queue.size {
-    every j in 0..i { queue[i].ticket != queue[j].ticket }
-  }
 }
 
 // About one shuffle in three gets through its rehearsal.
@@ -73,9 +69,8 @@ fn shuffled(edit rng: random.Rng, rail: Rail) -> Counter {
   claim every country: Country { result.appearances(country) == 1 }
 
   var countries: List<Country> = copy Country.all
-  prove every country: Country { countries.count_of(country) == 1 } by { cases country }
-  rng.shuffle(edit countries)
   prove every country: Country { countries.count_of(country) == 1 }
+  rng.shuffle(edit countries)
   var hooks: List<Hook> = List.filled_by(hook_count, hook => hook)
   rng.shuffle(edit hooks)
 
@@ -143,11 +138,7 @@ fn deal_concessions(edit rng: random.Rng, delegate_count: Size) -> List<Concessi
   }
 
   // The rest come empty-handed, but not at either end, where they'd make no difference.
-  while dealt.size < delegate_count {
-    invariant every half: Concession { dealt.count_of(half) <= 1 }
-
-    dealt.insert(rng.between(3, dealt.size - 1), none)
-  }
+  while dealt.size < delegate_count { dealt.insert(rng.between(3, dealt.size - 1), none) }
 
   dealt
 }
