@@ -113,6 +113,9 @@ pub type Counter {
     every concession: Concession { is_accounted_for(old self, self, concession) }
   }
 
+  // Conversations move only with the clock, and not when a coat is offered.
+  claim every pub method except [tick] { leaves_talks_alone(old self, self) }
+
   // Nobody is lost on the way from the queue to the door, or counted twice.
   claim every pub method {
     every country: Country { @appearances(country) == (old self).appearances(country) }
@@ -266,6 +269,7 @@ pub fn Counter.send_home(edit self, place: Place) -> Event? {
 pub fn Counter.offend(edit self, place: Place) -> Event? {
   claim @signatures() == (old self).signatures()
   claim @departures == old @departures + walkout(old self, place, wrong_coat_penalty)
+  claim every other: Place { other == place or @places[other] == (old @places)[other] }
   claim every other: Place {
     loses_patience(old self, self, other, if other == place { wrong_coat_penalty } else { 0 })
   }

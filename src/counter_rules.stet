@@ -148,6 +148,19 @@ spec fn held_after_talk(counter: Counter, place: Place) -> Concession? {
   if held is some(half) and is_about_to_settle(counter, half.clause) { none } else { held }
 }
 
+// No clause has advanced, and whoever is still there holds what they did and has talked as long.
+spec fn leaves_talks_alone(before: Counter, after: Counter) -> Bool {
+  identical(after.drafts, before.drafts)
+    and (every place: Place {
+      if stays(before, after, place) { held_at(after, place) == held_at(before, place) }
+    })
+    and every pair: Pair {
+      if stays(before, after, pair) and stays(before, after, pair + 1) {
+        after.small_talk[pair] == before.small_talk[pair]
+      }
+    }
+}
+
 // The half is still in the building if it was before, unless its clause has used it up, or
 // somebody has left with it.
 spec fn is_accounted_for(before: Counter, after: Counter, half: Concession) -> Bool {
