@@ -91,6 +91,7 @@ pub fn Game.grab(edit self) {
   }
 
   claim @motor.hook() == (old @motor).hook() and @motor.destination() == @motor.hook()
+  claim @motor.travel.abs() * 2 < motor.steps_per_hook
 
   @motor.brake()
   @rail.reach_for(@motor.hook())
