@@ -26,7 +26,7 @@
 - Settling a clause uses up both halves. The clause binds the two countries that held them, whoever brought them in.
 - The remaining half of a lost clause is worthless, but is still swapped in small talk.
 - A conversation gets its tick before patience does, so a delegate's last tick can still finish it.
-- The next in the queue steps up about a second after a place is vacated.
+- The next in the queue steps up about a second after a place is vacated. Places that are ready at once are filled from the left.
 - No more than two clauses are ever waiting for a half that's further back in the queue.
 - Each summit number deals the same summit in every version of the game.
 - The first four tickets are never smudged.
@@ -35,5 +35,6 @@
 - Only a different arrow, or a gap of 0.15 seconds or more, ends a run of arrows. Other keys don't. The gap is real time, so time in a pause counts.
 - The game's red, yellow and green are fixed shades, and not the theme's. A terminal with only 16 colors shows the nearest of its own, on its black.
 - The clock stops during the briefing, in a pause, and while the window is too small.
+- If several things happen on one tick, the news reports only the last.
 - The treaty shows an unfinished clause as far as its words had got, and doesn't count it.
 - Ctrl-C, or quitting before the cloakroom opens, prints no treaty.

@@ -30,15 +30,39 @@ Fourteen delegates queue for three places at the counter. Between them they hold
 Serve everyone at once and nothing gets settled. It pays to fetch a coat during a negotiation, and hold it until the handshake.
 
 ## What's proved
-- A clause advances only while the holders of its two halves are side by side and patient. Then it advances on every tick, and it never goes back.
-- A concession passes only between neighbors, and only when the same two have finished a whole small talk. None is ever made up or copied.
-- Every ticket that's dealt matches exactly one coat, and no two match the same one. A delegate signs exactly when they're offered the coat that matches theirs.
-- A coat stays on its hook until you grab at that hook, and you carry one at most.
-- Each tick takes one tick of patience from everyone at the counter. Waiting, or a wrong coat, makes a delegate leave only when it uses up all of their patience.
-- A press of an arrow is taken for a held key exactly when the rule above says so. Any other press adds its full amount to the rail's journey, and turning never changes where that ends. A held press either adds nothing, or leaves the rail less than four of its moves to make in that direction.
+The proofs are about the game's state, and stop short of the keys, the clock and the screen. They count time in ticks, which are 20 to a second, and don't rule out a crash.
+
+**Talks**
+- A clause advances only while the holders of its two halves are side by side and patient. Then it advances on every tick, it's settled after 8 seconds, and it never goes back.
+- A clause binds the two countries that held its halves as it was settled, each to the half that it held. After that it never changes.
+- Small talk goes on exactly when NOTES.md says. A concession passes only between neighbors, and only when the same two have finished a whole small talk. Then each gets what the other held.
+- No half is ever made up or copied. One goes missing only if its clause is settled, which uses up both, or somebody leaves with it. A clause counts as lost exactly when it's unsettled and a half is missing.
+- Offering a coat doesn't advance or disturb the talks of those who stay.
+
+**Coats**
+- All evening, everyone in the queue or at the counter has a ticket that matches exactly one coat. No other waiting delegate's ticket matches it, and it hasn't been handed over. That what's printed on a ticket describes that coat is only tested.
+- A delegate signs exactly when they're offered the coat that matches their ticket.
+- Every coat starts on its hook, and stays there until you grab at that hook, which is the one nearest the pointer. You carry one at most.
+
+**Waiting**
+- Each tick takes one tick of patience from everyone at the counter, and none from the queue. Waiting, or a wrong coat, makes a delegate leave only when it uses up all of their patience. Empty hands, arrows and Space cost nothing.
+- A vacant place goes to the first in the queue within a second and a tick. While the clock runs, the cloakroom is sure to empty, whatever you do.
+
+**The treaty**
+- Each of the fourteen countries is always in exactly one of the queue, the counter and the record of those who have left. That record has the right country and mood for each departure.
+- The lists of who signed, who stormed off and who was still waiting have exactly those countries. Printing them under the right captions is only tested.
+
+**The rail**
+- A press of an arrow is taken for a held key exactly when the rule above says so. Any other press adds its full amount to the rail's journey, and turning never changes where that ends.
+- A held press is dropped exactly when the rail still has three of its moves to make. Otherwise it counts in full, and leaves less than four.
+- Space stops the rail on the hook that was at the pointer.
 
 ## What's checked at run time
-Every summit can be won in full. Before one is dealt, an imaginary attendant who takes 5 seconds a coat has to settle all six clauses and get everyone home. That the real rail is quick enough for this is only tested.
+Every summit can be won in full. Before one is dealt, an imaginary attendant who takes 5 seconds a coat has to settle all six clauses and get everyone home. It's proved that no summit is dealt without passing that check. That the check is right, that some summit soon passes it, and that the real rail is quick enough are only tested.
 
 ## What's only tested
-The keys and their timing, passing each arrow on to the rail, the clock and pausing, all that's on the screen and its colors, putting the terminal back, the wording and lists of the treaty, who makes small talk and when, the queue stepping up, that an arrow is worth one hook or five, and that a held arrow keeps the rail turning.
+- The keys and their timing, passing each one on to the game, the clock's rate, and pausing.
+- All that's on the screen, including the news and the colors, and putting the terminal back.
+- The treaty's text: the words and names in each article, their order, and its title, tally and verdict.
+- That small talk takes 5 seconds, that a wrong coat costs 5, and that an arrow is worth one hook or five.
+- That both halves of six clauses are dealt, in the order that NOTES.md allows, that the first four tickets are clean, and that a number always deals the same summit.
