@@ -210,3 +210,8 @@ test "the verdict goes by the clauses that were settled, and whether most countr
   expect text.contains(" {settled} of 6 clauses settled, {signatures} of 14 signatures.\n")
   expect text.contains(" {title(settled)}\n") and text.contains(words)
 }
+
+test "the verdict doesn't call everyone warmly dressed when six have left without a coat" {
+  text = document(evening(0, 8), 1)
+  expect text.contains("Stormed off") and not text.contains("everyone")
+}
