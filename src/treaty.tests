@@ -146,6 +146,26 @@ fn check_treaty(counter: Counter, seed: u32, diary: Diary) {
 
   handshakes = seen.count(event => event is :settled(_))
   expect text.contains(" {handshakes} of 6 clauses settled, {signed.size} of 14 signatures.")
+  check_verdict(text, handshakes, signed.size)
+}
+
+// Holds the treaty's last sentence to whatever its words would lead a reader to believe.
+fn check_verdict(text: Str, settled: Size, signatures: Size) {
+  lines = text.lines()
+  sentence = lines[lines.size - 2]
+  meanings = [
+    ("War", settled == 0),
+    ("Fine words", settled > 0),
+    ("ceasefire", 0 < settled < 6),
+    ("promising start", 0 < settled < 6),
+    ("Peace", settled == 6),
+    ("too few signed", signatures <= 7),
+    ("most", signatures > 7),
+    ("a few bad colds", 7 < signatures < 14),
+    ("everyone", signatures == 14),
+  ]
+  expect meanings.any(((words, _)) => sentence.contains(words))
+  for (words, is_so) in meanings { expect is_so or not sentence.contains(words) }
 }
 
 test title {
@@ -214,4 +234,11 @@ test "the verdict goes by the clauses that were settled, and whether most countr
 test "the verdict doesn't call everyone warmly dressed when six have left without a coat" {
   text = document(evening(0, 8), 1)
   expect text.contains("Stormed off") and not text.contains("everyone")
+}
+
+test "the verdict is true of every evening, however many settled and however many signed" {
+  (settled, signatures) = (each(0..=6), each(0..=14))
+  text = document(evening(settled, signatures), 1)
+  expect text.contains(" {settled} of 6 clauses settled, {signatures} of 14 signatures.\n")
+  check_verdict(text, settled, signatures)
 }
