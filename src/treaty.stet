@@ -29,8 +29,10 @@ pub fn verdict(counter: Counter) -> Str {
   }
 
   is_popular = 2 * counter.signatures() > Country.all.size
+  is_unanimous = counter.signatures() == Country.all.size
   match (settled_count(counter), is_popular) {
-    (0, true) => "War is declared on Monday, but everyone is warmly dressed."
+    (0, true) if is_unanimous => "War is declared on Monday, but everyone is warmly dressed."
+    (0, true) => "War is declared on Monday, but most are warmly dressed."
     (0, false) => "War is declared on Monday, chiefly on the cloakroom."
     (_, false) => "Fine words, but too few signed them. The pigeons nest in it."
     (1..=3, true) => "The ceasefire holds until roughly Thursday."

@@ -217,7 +217,9 @@ fn evening(settled: Size, signatures: Size) -> Counter {
 test "the verdict goes by the clauses that were settled, and whether most countries signed" {
   (settled, signatures, words) = each(
     (0, 7, "chiefly on the cloakroom"),
-    (0, 8, "warmly dressed"),
+    (0, 8, "most are warmly dressed"),
+    (0, 13, "most are warmly dressed"),
+    (0, 14, "everyone is warmly dressed"),
     (1, 8, "until roughly Thursday"),
     (3, 14, "until roughly Thursday"),
     (4, 8, "a promising start"),
