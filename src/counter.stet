@@ -138,8 +138,7 @@ pub fn Counter.new(take queue: List<Delegate>) -> Counter {
   }
 
   claim result.queue == old queue
-  claim result.drafts.is_empty() and result.departures.is_empty()
-  claim every place: Place { result.places[place] is :vacant(_) }
+  claim result.is_unopened()
 
   var agenda = List<Clause>()
   for delegate in queue {

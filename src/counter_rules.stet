@@ -193,6 +193,13 @@ spec fn walkouts(counter: Counter, places: Int) -> [Departure] {
   walkouts(counter, places - 1) + walkout(counter, places - 1, 1)
 }
 
+// Nothing has happened yet: nobody has stepped up or left, and no clause has been discussed.
+pub spec fn Counter.is_unopened(self) -> Bool {
+  @drafts.is_empty()
+    and @departures.is_empty()
+    and every place: Place { @places[place] is :vacant(_) }
+}
+
 // How many times a country is in the queue, at the counter or among those who have left.
 pub spec fn Counter.appearances(self, country: Country) -> Int {
   @queue.count(delegate => delegate.country == country)

@@ -3,7 +3,7 @@
 import random
 import ./clauses { Clause, Concession }
 import ./coats { Hook, hook_count }
-import ./counter { Counter, Delegate, Place }
+import ./counter { Counter, Delegate }
 import ./countries { Country }
 import ./rail { Rail, Ticket }
 import ./rehearsal
@@ -53,7 +53,7 @@ pub proof fn tickets_are_unique(queue: [Delegate], rail: Rail, ticket: Ticket) {
 // About one shuffle in three gets through its rehearsal.
 pub fn deal(edit rng: random.Rng, rail: Rail) -> Counter {
   claim has_a_coat_each(result.queue, rail)
-  claim every place: Place { result.places[place] is :vacant(_) }
+  claim result.is_unopened()
   claim every country: Country { result.appearances(country) == 1 }
   claim rehearsal.succeeds_with(result)
 
@@ -65,7 +65,7 @@ pub fn deal(edit rng: random.Rng, rail: Rail) -> Counter {
 
 fn shuffled(edit rng: random.Rng, rail: Rail) -> Counter {
   claim has_a_coat_each(result.queue, rail)
-  claim every place: Place { result.places[place] is :vacant(_) }
+  claim result.is_unopened()
   claim every country: Country { result.appearances(country) == 1 }
 
   var countries: List<Country> = copy Country.all

@@ -65,6 +65,7 @@ pub fn Game.new(seed: u32) -> Game {
   claim dealing.has_a_coat_each(result.counter.queue, result.rail)
   claim result.rail.whereabouts.all(place => place == :on_hook)
   claim rehearsal.succeeds_with(result.counter)
+  claim result.counter.is_unopened()
 
   var rng = random.new(seed)
   rail = Rail.new(edit rng)
