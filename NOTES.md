@@ -2,6 +2,11 @@
 
 ## Open questions
 - **Should the dark background override `NO_COLOR`?** We take it that it shouldn't. With that variable set, the game has no colors at all, so all its text is in the terminal's own, on the terminal's own background.
+- **Should a key that repeats slowly be limited too?** The rule for a held key comes before rule 9, so repeats that are 0.15 seconds or more apart all count. Holding ↑ for 5 seconds, at 0.17 seconds a repeat, leaves the rail running for 8 more. Limiting that would also drop some real taps.
+- **Should a summit be winnable with slow reflexes?** The attendant who checks it reacts at once. One who takes 3 to 6 seconds a coat and reacts in half a second found no win in 72 of the 100,000 random summits, such as 3768, though other tactics might. A stricter check would change what some numbers deal, so we leave it.
+- **Should a 16-color terminal get shades of its own?** It shows the nearest that it has, so Drizzlemark and Ennuy are dark blue on black, and the picture of a gray coat is dark gray. Clauses, tickets and the coats' labels stay bright.
+- **Should the news report everything that happens on one tick?** It shows only the last. That hid something 57 times in 25,000 simulated games, including 4 lost clauses, which the agenda still marks.
+- **Should `tmp/main > treaty.txt` save the treaty?** Today the game refuses to start unless its output is the terminal.
 
 ## Rules that must always hold
 1. A clause advances only while the two delegates who hold its halves are side by side and still patient.
@@ -34,7 +39,8 @@
 - A wrong coat stays in hand. Serving with empty hands, or at an empty place, costs nothing.
 - Only a different arrow, or a gap of 0.15 seconds or more, ends a run of arrows. Other keys don't. The gap is real time, so time in a pause counts.
 - The game's red, yellow and green are fixed shades, and not the theme's. A terminal with only 16 colors shows the nearest of its own, on its black.
-- The clock stops during the briefing, in a pause, and while the window is too small.
+- The clock stops during the briefing, in a pause, and while the window is too small or the game is suspended.
 - If several things happen on one tick, the news reports only the last.
 - The treaty shows an unfinished clause as far as its words had got, and doesn't count it.
-- Ctrl-C, or quitting before the cloakroom opens, prints no treaty.
+- While the window is too small, a single q closes the cloakroom.
+- Ctrl-C, a signal, or quitting before the cloakroom opens, prints no treaty.

@@ -18,7 +18,7 @@ It needs a terminal of at least 80 by 24 that shows Unicode. Whatever the termin
 | p | Pause, and show the rules |
 | q, then q again | Close early, and print the treaty so far |
 
-Every tap of an arrow moves the rail by its full amount, however far it still has to go, unless you stop it with Space. There's one limit, since fast tapping can look like a held key. A press is taken for a held key if it's the fourth or later in an unbroken run of the same arrow, each less than 0.15 seconds after the one before. A different arrow starts a new run. Such a press is dropped if the rail still has three of that arrow's moves to make, so the rail stops soon after you let go.
+Every tap of an arrow moves the rail by its full amount, however far it still has to go, unless you stop it with Space. There's one limit, since fast tapping can look like a held key. A press is taken for a held key if it's the fourth or later in an unbroken run of the same arrow, each less than 0.15 seconds after the one before. A different arrow starts a new run. Such a press is dropped if the rail still has three of that arrow's moves to make, so the rail stops soon after you let go. If your keyboard repeats more slowly than that, every repeat counts as a tap, and the rail may run on until you press Space.
 
 Fourteen delegates queue for three places at the counter. Between them they hold both halves, ◐ and ◑, of six clauses.
 
@@ -49,6 +49,7 @@ The proofs are about the game's state, and stop short of the keys, the clock and
 - A vacant place goes to the first in the queue within a second and a tick. While the clock runs, the cloakroom is sure to empty, whatever you do.
 
 **The treaty**
+- An evening starts with everybody in the queue, and no clause discussed.
 - Each of the fourteen countries is always in exactly one of the queue, the counter and the record of those who have left. That record has the right country and mood for each departure.
 - The lists of who signed, who stormed off and who was still waiting have exactly those countries. Printing them under the right captions is only tested.
 
@@ -58,11 +59,11 @@ The proofs are about the game's state, and stop short of the keys, the clock and
 - Space stops the rail on the hook that was at the pointer.
 
 ## What's checked at run time
-Every summit can be won in full. Before one is dealt, an imaginary attendant who takes 5 seconds a coat has to settle all six clauses and get everyone home. It's proved that no summit is dealt without passing that check. That the check is right, that some summit soon passes it, and that the real rail is quick enough are only tested.
+Every summit can be won in full. Before one is dealt, an imaginary attendant who takes 5 seconds a coat has to settle all six clauses and get everyone home. That attendant can hand a coat over at the very moment of a handshake. It's proved that no summit is dealt without passing that check. That the check is right, that some summit soon passes it, and that the real rail is quick enough are only tested.
 
 ## What's only tested
 - The keys and their timing, passing each one on to the game, the clock's rate, and pausing.
 - All that's on the screen, including the news and the colors, and putting the terminal back.
-- The treaty's text: the words and names in each article, their order, and its title, tally and verdict.
+- The treaty's text: the words and names in each article, their order, its title and tally, and that its verdict is true of the evening.
 - That small talk takes 5 seconds, that a wrong coat costs 5, and that an arrow is worth one hook or five.
 - That both halves of six clauses are dealt, in the order that NOTES.md allows, that the first four tickets are clean, and that a number always deals the same summit.

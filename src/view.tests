@@ -146,7 +146,7 @@ test "presses are a held arrow only if they're less than 0.15 seconds apart" {
   ])
 }
 
-test "the rail stops soon after a held arrow is let go, however slowly it repeats" {
+test "the rail stops soon after a held arrow is let go, if it repeats within 0.15 seconds" {
   var player = Player.new(1)
   player.tap(List.filled(30, each(up, down)), each(30ms, 100ms, 140ms))
   player.wait(2s)
