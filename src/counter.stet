@@ -11,12 +11,18 @@ pub const place_count = 3
 pub const wrong_coat_penalty = 5 * ticks.per_second
 pub const ticks_to_swap = 5 * ticks.per_second
 const ticks_to_step_up = ticks.per_second
+pub const turn_count = 4
+const passing_penalty = 5 * ticks.per_second
+const max_times_passed = 2
 
 // A position at the counter, from the left.
 pub type Place = Int where 0 <= it < place_count
 
 // Two neighboring places, named by the one on the left.
 pub type Pair = Int where 0 <= it < place_count - 1
+
+// A position near enough to the front of the queue to be called from.
+pub type Turn = Int where 0 <= it < turn_count
 
 // The ticks that a delegate will still wait at the counter. Nobody is there with none left.
 pub type Patience = Int where it >= 1
@@ -26,6 +32,7 @@ pub data Delegate {
   ticket: Ticket,
   patience: Patience,
   concession: Concession? = none,
+  times_passed: Size = 0,
 }
 
 pub type Mood = content | angry
@@ -45,9 +52,11 @@ pub type Event =
   | lost(Departure, Clause)
   | settled(Clause)
   | swapped(Country, Country)
+  // A call has been refused, since this delegate won't be passed over again.
+  | stood_ground(Country)
 
 pub type Counter {
-  // The clauses, in the order that their first halves arrive.
+  // The clauses, in the order that their first halves were dealt.
   pub readonly agenda: List<Clause> = [],
   pub readonly queue: List<Delegate>,
   pub readonly places: [Occupancy; place_count],
@@ -55,6 +64,10 @@ pub type Counter {
   pub readonly drafts: Map<Clause, Draft> = Map(),
   // The ticks that each pair of present neighbors has spent on small talk.
   pub readonly small_talk: [Size; place_count - 1] = [0, 0],
+  // Who steps up next. Calling the first in the queue is the same as calling nobody.
+  pub readonly called: Turn = 0,
+  // Those who have stepped up ahead of somebody, in the order that they did.
+  pub readonly out_of_turn: List<Country> = [],
 }
   // Small talk is forgotten when either neighbor leaves.
   claim every pair: Pair {
@@ -276,6 +289,20 @@ pub fn Counter.offend(edit self, place: Place) -> Event? {
   @wear_patience(place, wrong_coat_penalty)
 }
 
+// Returns the first delegate ahead of this turn who won't be passed over again.
+pub fn Counter.in_the_way_of(self, turn: Turn) -> Delegate? {
+  @queue.first_items(turn).first_where(delegate => delegate.times_passed >= max_times_passed)
+}
+
+// Chooses who steps up next, in place of any earlier choice.
+pub fn Counter.call(edit self, turn: Turn) -> Event? {
+  if turn >= @queue.size { return none }
+  if @in_the_way_of(turn) is some(delegate) { return :stood_ground(delegate.country) }
+
+  @called = turn
+  none
+}
+
 // Returns the clause of which these neighbors hold a half each.
 fn Counter.shared_clause(self, pair: Pair) -> Clause? {
   left = try @at(pair)?.concession
@@ -392,10 +419,23 @@ fn Counter.wait(edit self, place: Place) -> Event? {
   if delay > 0 {
     @places[place] = :vacant(delay - 1)
   } else if not @queue.is_empty() {
-    @places[place] = :taken(@queue.remove(0))
+    @step_up(place)
   }
 
   none
+}
+
+// The called delegate takes this place, and passes over everyone who was ahead.
+fn Counter.step_up(edit self, place: Place) {
+  delegate = @queue.remove(@called)
+  for turn in 0..@called {
+    @queue[turn].patience -= passing_penalty
+    @queue[turn].times_passed += 1
+  }
+
+  if @called > 0 { @out_of_turn.push(delegate.country) }
+  @places[place] = :taken(delegate)
+  @called = 0
 }
 
 fn Counter.wear_patience(edit self, place: Place, amount: Size) -> Event? {

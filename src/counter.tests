@@ -159,3 +159,124 @@ test "a clause is reported lost when its first half leaves, and not again" {
   expect counter.send_home(0) == :lost(Departure { country: :snubia, mood: :content }, :moon)
   expect counter.send_home(1) == :served(:ennuy)
 }
+
+// Three are at the counter, and this many are in the queue, with a minute each.
+fn with_queue_of(size: Size) -> Counter {
+  seated(Country.all[..3 + size].map(country => delegate(country)))
+}
+
+fn Counter.replace_delegate(edit self, place: Place) {
+  _ = @send_home(place)
+  _ = @run(21)
+}
+
+test "a call moves nobody until a place is filled, and then costs those ahead five seconds" {
+  var counter = with_queue_of(5)
+  (queue, turn) = (copy counter.queue, each(1..4))
+  expect counter.call(turn) is none
+  _ = counter.send_home(1)
+  _ = counter.run(20)
+  expect counter.queue == queue and counter.at(1) is none and counter.out_of_turn.is_empty()
+  _ = counter.run(1)
+  passed = queue[..turn].map(was => Delegate { ..was, patience: 55 * 20, times_passed: 1 })
+  expect counter.at(1) == queue[turn] and counter.queue == passed + queue[turn + 1..]
+  expect counter.called == 0 and counter.out_of_turn == [queue[turn].country]
+}
+
+test "a call to an empty position does nothing, even behind someone who stands their ground" {
+  var counter = with_queue_of(4)
+  for _ in 0..each(1, 2) {
+    _ = counter.call(1)
+    counter.replace_delegate(0)
+  }
+
+  _ = counter.call(1)
+  before = copy counter
+  expect counter.call(3) is none and counter == before
+}
+
+test "someone who has been passed over once can be called, and keeps what that cost" {
+  var counter = with_queue_of(4)
+  for turn in [2, 1] {
+    expect counter.call(turn) is none
+    counter.replace_delegate(turn)
+  }
+
+  expect counter.at(1) == Delegate { ..delegate(Country.all[4], 55), times_passed: 1 }
+  expect counter.out_of_turn == [Country.all[5], Country.all[4]]
+}
+
+// Play never leaves a call standing while another would be refused, since whoever is first in the
+// queue has been passed over the most. So this queue is made by hand.
+test "a refused call names the first in the way, and leaves an earlier call standing" {
+  var counter = with_queue_of(4)
+  for turn in [1, 2] { counter.queue[turn].times_passed = 2 }
+  expect counter.call(1) is none
+  before = copy counter
+  expect counter.call(each(2, 3)) == :stood_ground(Country.all[4]) and counter == before
+}
+
+test "a call before anyone has stepped up fills the first place" {
+  var counter = Counter.new(Country.all.map(country => delegate(country)))
+  _ = counter.call(3)
+  _ = counter.run(21)
+  for place, index in [3, 0, 1] { expect counter.at(place)?.country == Country.all[index] }
+}
+
+type Move = call(Turn) | serve(Place) | idle(ticks: u8)
+
+// The ticket's rules for the queue, which go by name and not by position.
+data QueueModel {
+  waiting: List<Country>,
+  called: Country? = none,
+  passes: List<Country> = [],
+  out_of_turn: List<Country> = [],
+}
+
+fn QueueModel.call(edit self, turn: Turn) -> Event? {
+  chosen = try @waiting.get(turn)
+  for ahead in @waiting[..turn] {
+    if @state_of(ahead).times_passed == 2 { return :stood_ground(ahead) }
+  }
+
+  @called = chosen
+  none
+}
+
+fn QueueModel.state_of(self, country: Country) -> Delegate {
+  times_passed = @passes.count(passed => passed == country)
+  Delegate { ..delegate(country, 30 - 5 * times_passed), times_passed }
+}
+
+fn QueueModel.step_up(edit self) -> Delegate {
+  chosen = @called.take() else @waiting[0]
+  if chosen != @waiting[0] { @out_of_turn.push(chosen) }
+  for ahead in @waiting {
+    if ahead == chosen { break }
+    @passes.push(ahead)
+  }
+
+  @waiting.retain(country => country != chosen)
+  @state_of(chosen)
+}
+
+test "the queue agrees with a plain model, whoever is called and served" (moves: List<Move>) {
+  var counter = Counter.new(Country.all.map(country => delegate(country, 30)))
+  var model = QueueModel { waiting: copy Country.all }
+  for move in moves {
+    match move {
+      :call(turn) => { expect counter.call(turn) == model.call(turn) }
+      :serve(place) => _ = counter.send_home(place)
+      :idle(tick_count) => for _ in 0..Int(tick_count) {
+        vacant = [0, 1, 2].filter(place => counter.at(place) is none)
+        _ = counter.tick()
+        for place in vacant {
+          if counter.at(place) is some(newcomer) { expect newcomer == model.step_up() }
+        }
+      }
+    }
+
+    expect counter.queue == model.waiting.map(country => model.state_of(country))
+    expect counter.out_of_turn == model.out_of_turn
+  }
+}

@@ -3,7 +3,7 @@ part game_rules
 
 import random
 import ./coats { Hook }
-import ./counter { Counter, Event, Place }
+import ./counter { Counter, Event, Place, Turn }
 import ./countries { Country }
 import ./dealing
 import ./motor { Motor, Push }
@@ -130,6 +130,11 @@ pub fn Game.serve(edit self, place: Place) {
   } else {
     @news = @counter.offend(place) else :offended(delegate.country)
   }
+}
+
+// Calls the delegate at this position in the queue to the next place that's filled.
+pub fn Game.call(edit self, turn: Turn) {
+  if @counter.call(turn) is some(refusal) { @news = refusal }
 }
 
 pub fn Game.tick(edit self) {

@@ -119,7 +119,10 @@ test "brisk service gets everybody home, and settles nothing" (seed: u32) {
 fn fingerprint(seed: u32) -> Text {
   game = Game.new(seed)
   var hash = sha256.Sha256.new()
-  hash.add("{game.rail.coats} {game.counter.agenda} {game.counter.queue}")
+
+  // The hashes are older than this field.
+  queue = "{game.counter.queue}".replace(", times_passed: 0", "")
+  hash.add("{game.rail.coats} {game.counter.agenda} {queue}")
   codec.hex(hash.digest()[..4])
 }
 
