@@ -59,6 +59,7 @@ pub fn document(counter: Counter, seed: u32) -> Text {
     ("Signed, in their coats", departed(counter, :content)),
     ("Stormed off, and refused to sign", departed(counter, :angry)),
     ("Still waiting when the shutter came down", still_waiting(counter)),
+    ("Called out of turn", counter.out_of_turn),
   ] {
     if not names.is_empty() {
       parts.push(wrapped("{caption}: {names.map(country => country.title).join(", ")}."))

@@ -57,6 +57,23 @@ test "the treaty has what was settled, what was cut short, and who signed" {
     """
 }
 
+test "the last list has those who stepped up ahead of somebody, in the order that they did" {
+  var counter = Counter.new(Country.all[..6].map(country => Delegate {
+    country,
+    ticket: :numbered(0),
+    patience: 1000,
+  }))
+
+  for place, turn in [3, 0, 1] {
+    expect counter.call(turn) is none
+    while counter.at(place) is none { _ = counter.tick() }
+  }
+
+  _ = counter.send_home(0)
+  expect document(counter, 7)
+    .contains("Drizzlemark.\n\nCalled out of turn: Pomerell, Lower Ulk.\n\n=====")
+}
+
 // Returns the country at the counter that holds this half.
 fn holder_of(counter: Counter, clause: Clause, half: Half) -> Country? {
   waiting = [0, 1, 2].filter_map(place => counter.at(place))
