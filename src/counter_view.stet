@@ -7,8 +7,8 @@ import ./stage { bad, brass, faint, good, green, plain, put_centered, red, stron
 import ./ticks
 
 const queue_row = 1
-const figure_row = 7
-const counter_row = 10
+const figure_row = 8
+const counter_row = 11
 const news_row = 12
 
 const place_width = 26
@@ -86,7 +86,7 @@ fn draw_delegate(edit frame: Frame, left: Int, delegate: Delegate) {
   frame.put(column + 4, figure_row + 2, "·".repeat(bar_width), faint)
   bar = "■".repeat(seconds_left.ceil_div(seconds_per_cell))
   frame.put(column + 4, figure_row + 2, bar, Style { color })
-  frame.put(left, counter_row + 1, " {delegate.ticket} ", Style { ..strong, reverse: true })
+  frame.put(left + 4, counter_row, " {delegate.ticket} ", Style { ..strong, reverse: true })
 }
 
 fn draw_concession(edit frame: Frame, column: Int, row: Int, counter: Counter, delegate: Delegate) {

@@ -47,13 +47,12 @@ pub fn draw(edit frame: Frame, game: Game) {
 }
 
 fn draw_hand(edit frame: Frame, game: Game) {
-  row = top + 8
-  hook = game.rail.carried()
-    else return put_centered(edit frame, pointer_column, row, "Your hands are empty", faint)
+  (column, row) = (pointer_column + 4, top + 7)
+  hook = game.rail.carried() else return frame.put(column, row, " Your hands are empty", faint)
 
   coat = game.rail.coats[hook]
   text = " In hand: No. {coats.hook_label(hook)} {coat} "
-  put_centered(edit frame, pointer_column, row, text, Style { ..coat_style(coat), reverse: true })
+  frame.put(column, row, text, Style { ..coat_style(coat), reverse: true })
 }
 
 fn draw_hook(edit frame: Frame, column: Int, game: Game, hook: Hook) {

@@ -45,12 +45,12 @@ fn check_queue(screen: Str, counter: Counter) {
 fn check_places(screen: Str, counter: Counter) {
   for place in 0..3 {
     left = 2 + 26 * place
-    expect cells(screen, 10, left + 1, 3) == "{place + 1}"
+    expect cells(screen, 11, left + 1, 3) == "{place + 1}"
     shown = [
-      cells(screen, 7, left + 7, 19),
       cells(screen, 8, left + 7, 19),
-      cells(screen, 9, left + 7, 3),
-      cells(screen, 11, left, 26),
+      cells(screen, 9, left + 7, 19),
+      cells(screen, 10, left + 7, 3),
+      cells(screen, 11, left + 4, 22).replace("▀", "").trim(),
     ]
     if counter.at(place) is some(delegate) {
       expect shown == [
@@ -67,8 +67,8 @@ fn check_places(screen: Str, counter: Counter) {
 
 // The bubble has a tail over the face of each delegate who's talking, and says what about.
 fn check_bubble(screen: Str, counter: Counter) {
-  speakers = [0, 1, 2].filter(place => cells(screen, 6, 4 + 26 * place, 1) == "┬")
-  heading = screen.lines()[3]
+  speakers = [0, 1, 2].filter(place => cells(screen, 7, 4 + 26 * place, 1) == "┬")
+  heading = screen.lines()[4]
   match counter.conversation() {
     some(:negotiation(pair, clause)) => {
       expect speakers == [pair, pair + 1] and heading.contains("Settling the {clause.title} clause")
@@ -87,7 +87,7 @@ fn check_rail(screen: Str, game: Game) {
     "Your hands are empty"
   }
 
-  expect cells(screen, 22, 0, 80) == in_hand
+  expect cells(screen, 21, 0, 41) == "▲" and cells(screen, 21, 41, 39) == in_hand
   if not game.motor.is_still() { return }
 
   for offset in -4..=4 {

@@ -6,7 +6,7 @@ import ./counter_view { face_column }
 import ./countries { Country }
 import ./stage { bad, brass, faint, good, plain }
 
-const bubble_row = 3
+const bubble_row = 4
 const bubble_width = 62
 
 // Each is a remark and its reply.
