@@ -13,13 +13,12 @@ const briefing = """
 
   ◐ ◑  Each clause has two halves. Leave their holders SIDE BY SIDE
        until they settle it. If a half goes home, the clause is lost.
-
   ◐ →  Other neighbors make small talk, and then SWAP what they hold.
        Let a tired delegate pass a half on before you serve them.
-
   >_<  Too slow, and they storm off. Only those who get a coat will sign.
-
   2?   A smudged ticket has lost a digit, so go by the coat's looks.
+  [d]  CALL someone to step up next, out of turn. Everyone ahead of them
+       loses 5 seconds, and nobody will be passed over more than twice.
   """
 
 const controls = [
@@ -27,6 +26,7 @@ const controls = [
   ("↓ ↑", "spin it back or on by five"),
   ("Space", "take the coat at the pointer, or hang it back"),
   ("1 2 3", "hand it over at that place"),
+  ("a s d f", "call the 1st, 2nd, 3rd or 4th in the queue (a cancels)"),
 ]
 
 pub fn draw_briefing(edit frame: Frame, prompt: Str) {
@@ -34,11 +34,11 @@ pub fn draw_briefing(edit frame: Frame, prompt: Str) {
   put_centered(edit frame, middle, 1, "C L O A K R O O M   D I P L O M A C Y", heading)
   for row, line in briefing.lines() { frame.put(4, 3 + row, line, plain) }
   for row, (keys, action) in controls {
-    frame.put(9, 16 + row, keys, heading)
-    frame.put(17, 16 + row, action, plain)
+    frame.put(9, 15 + row, keys, heading)
+    frame.put(18, 15 + row, action, plain)
   }
 
-  put_centered(edit frame, middle, 21, " {prompt} ", Style { ..strong, reverse: true })
+  put_centered(edit frame, middle, 22, " {prompt} ", Style { ..strong, reverse: true })
 }
 
 // This covers the deserted counter, and leaves the agenda and the rail in view.
@@ -54,6 +54,8 @@ pub fn draw_closing(edit frame: Frame, counter: Counter) {
 }
 
 pub fn draw_key_reminder(edit frame: Frame) {
+  calling = "a s d f call who comes next: each one passed over loses 5s, twice at most"
+  put_centered(edit frame, middle, stage.height - 2, calling, faint)
   keys = "← → one hook    ↓ ↑ five hooks    Space take    1 2 3 serve    p pause, help"
   put_centered(edit frame, middle, stage.height - 1, keys, faint)
 }

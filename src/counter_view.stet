@@ -1,6 +1,6 @@
 // Draws the queue, the delegates at the counter and the latest news.
 import extra/tui { Frame, Style }
-import ./counter { Counter, Delegate, Event, Patience, Place, place_count }
+import ./counter { Counter, Delegate, Event, Patience, Place, Turn, place_count, turn_count }
 import ./countries { Country }
 import ./game { Game }
 import ./stage { bad, brass, faint, good, green, plain, put_centered, red, strong, yellow }
@@ -12,8 +12,9 @@ const counter_row = 11
 const news_row = 12
 
 const place_width = 26
-const queue_shown = 4
-const queue_spacing = 16
+const queue_spacing = 18
+
+pub const call_keys: [Char; turn_count] = ['a', 's', 'd', 'f']
 
 // A full bar is the most patience that anyone has, so that bars can be compared at a glance.
 const bar_width = 14
@@ -59,16 +60,35 @@ fn draw_queue(edit frame: Frame, counter: Counter) {
     if counter.queue.is_empty() { "Nobody is left in the queue." } else { "Queue" },
     faint,
   )
-  for turn, delegate in counter.queue.first_items(queue_shown) {
-    column = 9 + turn * queue_spacing
-    frame.put(column, queue_row, delegate.country.title, country_style(delegate.country))
-    frame.put(column, queue_row + 1, "{seconds(delegate.patience)}s", faint)
-    draw_concession(edit frame, column + 4, queue_row + 1, counter, delegate)
+  for turn in 0..min(turn_count, counter.queue.size) { draw_turn(edit frame, counter, turn) }
+
+  hidden = counter.queue.size - turn_count
+  if hidden > 0 {
+    frame.put(stage.width - 4, queue_row + 1, "+{hidden}", faint)
+  }
+}
+
+fn draw_turn(edit frame: Frame, counter: Counter, turn: Turn) {
+  delegate = counter.queue[turn]
+  column = 7 + turn * queue_spacing
+  if counter.in_the_way_of(turn) is none {
+    frame.put(column, queue_row, "[{call_keys[turn]}]", brass)
   }
 
-  hidden = counter.queue.size - queue_shown
-  if hidden > 0 {
-    frame.put(9 + queue_shown * queue_spacing, queue_row, "+{hidden}", faint)
+  frame.put(column + 4, queue_row, delegate.country.title, country_style(delegate.country))
+  frame.put(column, queue_row + 1, "{seconds(delegate.patience)}s", faint)
+  draw_concession(edit frame, column + 4, queue_row + 1, counter, delegate)
+
+  is_called = turn > 0 and turn == counter.called
+  if is_called {
+    frame.put(column, queue_row + 2, "CALLED", Style { ..strong, reverse: true })
+  }
+
+  if delegate.times_passed > 0 {
+    indent = if is_called { 7 } else { 4 }
+    frame.put(column + indent, queue_row + 2, "passed ×{delegate.times_passed}", Style {
+      color: yellow,
+    })
   }
 }
 

@@ -30,14 +30,34 @@ fn check_agenda(screen: Str, counter: Counter) {
   }
 }
 
+// Returns all that's said about each delegate in the queue, as one line of words.
+pub fn queue(screen: Str) -> List<Text> {
+  turns = List.filled_by(4, turn => {
+    lines = [1, 2, 3].map(row => cells(screen, row, 7 + 18 * turn, if row == 2 { 15 } else { 18 }))
+    "{lines.join(" ").trim()}"
+  })
+
+  turns.filter(words => not words.is_empty())
+}
+
 fn check_queue(screen: Str, counter: Counter) {
+  var expected = List<Text>(), is_blocked = false
   for turn, delegate in counter.queue.first_items(4) {
-    expect cells(screen, 1, 9 + 16 * turn, 16) == delegate.country.title
-    expect cells(screen, 2, 9 + 16 * turn, 16)
-      == "{seconds_left(delegate)} {holding(counter, delegate)}"
+    var words = if is_blocked { "" } else { "[{"asdf"[turn..turn + 1]}] " }
+    words.add("{delegate.country.title} {seconds_left(delegate)} {holding(counter, delegate)}")
+    if turn > 0 and counter.called == turn { words.add(" CALLED") }
+    if delegate.times_passed > 0 { words.add(" passed ×{delegate.times_passed}") }
+    if delegate.times_passed == 2 { is_blocked = true }
+    expected.push(words)
   }
 
-  expect cells(screen, 1, 73, 7)
+  if counter.queue.is_empty() {
+    expect cells(screen, 1, 0, 80) == "Nobody is left in the queue."
+  } else {
+    expect queue(screen) == expected
+  }
+
+  expect cells(screen, 2, 76, 4)
     == if counter.queue.size > 4 { "+{counter.queue.size - 4}" } else { "" }
 }
 

@@ -66,6 +66,10 @@ fn play(edit game: Game, edit arrows: Arrows) {
   for place, digit in ['1', '2', '3'] {
     if ui.is_pressed(:char(digit)) { game.serve(place) }
   }
+
+  for turn, letter in counter_view.call_keys {
+    if ui.is_pressed(:char(letter)) { game.call(turn) }
+  }
 }
 
 fn spin(edit game: Game, edit arrows: Arrows, push: Push) {

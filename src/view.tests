@@ -1,5 +1,5 @@
 // A Session runs the view with no terminal.
-import ./counter { Place }
+import ./counter { Place, Turn }
 import ./legibility
 import ./readout
 import ./treaty
@@ -219,7 +219,7 @@ test "a pause stops everything, and hides the rail" {
   player.wait(2s)
   before = copy player.app.game
   player.press(each("p", "q", "?"))
-  player.press("{right}1")
+  player.press("{right}1d")
   player.wait(2s)
   expect player.screen().contains("Paused") and not player.screen().contains(" 01 ")
   expect player.app.game == before and not player.session.has_quit()
@@ -278,7 +278,7 @@ test "the request for more room is light on dark, even where it's wrapped or cut
   expect legibility.first_flaw(player.frame()) == none
 }
 
-type Action = spin(Push) | grab | serve(Place) | idle(seconds: u8)
+type Action = spin(Push) | grab | serve(Place) | call(Turn) | idle(seconds: u8)
 
 test "whatever is pressed, the screen shows the game and nobody's coat goes missing" (
   seed: u32,
@@ -291,6 +291,7 @@ test "whatever is pressed, the screen shows the game and nobody's coat goes miss
       :spin(push) => player.press([left, right, down, up][Int(push)])
       :grab => player.press(" ")
       :serve(place) => player.press("{place + 1}")
+      :call(turn) => player.press("asdf"[turn..turn + 1])
       :idle(seconds) => for _ in 0..Int(seconds) % 20 * ticks.per_second { player.app.game.tick() }
     }
 
@@ -411,4 +412,157 @@ test "the closing card has the treaty's own title, tally and verdict" {
   screen = player.screen()
   expect [3, 5, 7].map(row => readout.cells(screen, row, 1, 78))
     == [page[1], page[page.size - 3], page[page.size - 2]]
+}
+
+// Starts summit 1815, and waits for the first three to step up.
+fn summit_1815() -> Player {
+  var player = Player.new(1815)
+  player.wait(1100ms)
+  player
+}
+
+fn Player.queue(edit self) -> List<Text> { readout.queue(@screen()) }
+
+// Returns who is at this place, with what patience and concession.
+fn Player.at(edit self, place: Place) -> Text {
+  screen = @screen()
+  cell = 9 + 26 * place
+  [(8, 19), (10, 3), (9, 19)]
+    .map(((row, width)) => readout.cells(screen, row, cell, width))
+    .join(" ")
+}
+
+// Brings the hook with this number to the pointer.
+fn Player.spin_to(edit self, number: Int) {
+  gap = number - 1 - @app.game.motor.hook()
+  (shove, nudge) = if gap < 0 { (down, left) } else { (up, right) }
+  @tap(List.filled(gap.abs() / 5, shove) + List.filled(gap.abs() % 5, nudge), 150ms)
+  expect @resting_number() == number.zero_pad(2)
+}
+
+fn Player.wait_for_clocks(edit self) {
+  while not @app.game.counter.is_settled(:clocks) { @app.game.tick() }
+}
+
+fn Player.wait_for_newcomer(edit self, place: Place) {
+  while @app.game.counter.at(place) is not none { @app.game.tick() }
+  while @app.game.counter.at(place) is none { @app.game.tick() }
+}
+
+// Hands over the coat with this number, and waits for the place to be filled again.
+fn Player.serve(edit self, number: Int, place: Place) {
+  @wait_for_clocks()
+  @spin_to(number)
+  @press(" {place + 1}")
+  expect @app.game.counter.at(place) is none
+  @wait_for_newcomer(place)
+}
+
+fn Player.treaty_so_far(edit self) -> Text {
+  @press("qq")
+  expect @session.has_quit()
+  treaty.document(@app.game.counter, 1815)
+}
+
+test "two calls pass over the first two twice, and then they stand their ground" {
+  var player = summit_1815()
+  player.press("d")
+  expect player.queue() == [
+    "[a] Ennuy 40s ◑ Border",
+    "[s] Outer Moot 50s nothing",
+    "[d] Quibbland 60s ◐ Border CALLED",
+    "[f] Grudgistan 45s ◑ Goose",
+  ]
+
+  player.serve(1, 1)
+  expect player.at(1) == "Quibbland 60s ◐ Border"
+  expect player.queue() == [
+    "[a] Ennuy 35s ◑ Border passed ×1",
+    "[s] Outer Moot 45s nothing passed ×1",
+    "[d] Grudgistan 45s ◑ Goose",
+    "[f] Haggleburg 50s ◐ Goose",
+  ]
+
+  player.press("s")
+  expect player.queue()[1] == "[s] Outer Moot 45s nothing CALLED passed ×1"
+  player.press("d")
+  player.serve(5, 2)
+  expect player.at(2) == "Grudgistan 45s ◑ Goose"
+  blocked: List<Text> = [
+    "[a] Ennuy 30s ◑ Border passed ×2",
+    "Outer Moot 40s nothing passed ×2",
+    "Haggleburg 50s ◐ Goose",
+    "Snubia 50s nothing",
+  ]
+  expect player.queue() == blocked
+  player.press(each("s", "d", "f"))
+  expect player.news() == "Ennuy will not be passed over a third time."
+  expect player.queue() == blocked
+
+  player.serve(18, 0)
+  expect player.at(0) == "Ennuy 30s ◑ Border"
+  player.press("s")
+  expect player.news() == "Outer Moot will not be passed over a third time."
+  expect player.treaty_so_far()
+    .replace("\n", " ")
+    .contains(
+      "Still waiting when the shutter came down: Ennuy, Quibbland, Grudgistan, Outer Moot, "
+        + "Haggleburg, Snubia, Lower Ulk, Costa Bravado, Vostrania, San Tedio, Pomerell.  "
+        + "Called out of turn: Quibbland, Grudgistan.  ====="
+    )
+}
+
+fn Player.called(edit self) -> List<Text> {
+  @queue().filter(words => words.contains("CALLED")).map(words => "{words[..3]}")
+}
+
+test "a later call replaces an earlier one, a cancels it, and a pause takes none" {
+  var player = summit_1815()
+  for (key, called) in [("f", "[f]"), ("s", "[s]"), ("s", "[s]"), ("a", ""), ("pdp", "")] {
+    player.press(key)
+    expect player.called().join(" ") == called
+  }
+
+  player.serve(1, 1)
+  expect player.at(1).starts_with("Ennuy 40s")
+    and player.queue()[0].starts_with("[a] Outer Moot 50s")
+  player.press("f")
+  expect not player.treaty_so_far().contains("Called")
+}
+
+// Returns the name and patience of each of the first three in the queue.
+fn Player.queue_head(self) -> List<Text> {
+  @app.game.counter.queue[..3].map(
+    delegate => "{delegate.country.title} {F64(delegate.patience) / 20.0}"
+  )
+}
+
+test "if two places are ready at once, the called delegate takes the left one" {
+  var player = summit_1815()
+  player.press("f")
+  player.wait_for_clocks()
+  player.spin_to(5)
+  player.press(" ")
+  player.spin_to(1)
+  player.press("3 2")
+  player.wait_for_newcomer(1)
+  expect player.at(1).starts_with("Grudgistan 45s") and player.at(2).starts_with("Ennuy 35s")
+  expect player.queue_head() == ["Outer Moot 45", "Quibbland 55", "Haggleburg 50"]
+}
+
+test "a call stands through a pause, and until somebody storms off" {
+  var player = summit_1815()
+  player.press("fpp")
+  for _ in 0..39 * ticks.per_second { player.app.game.tick() }
+  expect player.called() == ["[f]"] and player.at(1).starts_with("The Dithers 1s")
+  player.wait_for_newcomer(1)
+  expect player.at(1).starts_with("Grudgistan 45s") and player.called().is_empty()
+  expect player.queue_head() == ["Ennuy 35", "Outer Moot 45", "Quibbland 55"]
+}
+
+test "the briefing, a pause and the reminder of keys explain calling and its price" {
+  var player = Player.new(1, each(:briefing, :paused, :playing))
+  screen = player.screen()
+  expect screen.contains("a s d f") and screen.contains("passed over")
+  expect screen.contains("loses 5") and screen.contains("twice")
 }
