@@ -1,0 +1,39 @@
+// Three halves whose partners are all still in the queue jam the counter, since nobody can leave
+// without losing a clause. That depends only on the order of stepping up, and not on any timing.
+import ./clauses { Clause }
+import ./counter { Delegate, Turn, place_count, turn_count }
+
+// Whether everyone who has left this queue, taken together, would jam the counter.
+fn is_jammed(queue: [Delegate]) -> Bool {
+  var is_split = [false; Clause.all.size]
+  for delegate in queue {
+    if delegate.concession is some(half) {
+      is_split[Int(half.clause)] = not is_split[Int(half.clause)]
+    }
+  }
+
+  is_split.count(flag => flag) >= place_count
+}
+
+fn without(queue: [Delegate], turn: Turn) -> List<Delegate> { queue[..turn] + queue[turn + 1..] }
+
+// Whether every order of stepping up comes to a jam, if no more than this many are out of turn.
+pub fn is_certain(queue: [Delegate], calls: Size) -> Bool {
+  if is_jammed(queue) { return true }
+  if queue.is_empty() { return false }
+
+  for turn in 1..min(turn_count, queue.size) {
+    if calls > 0 and not is_certain(without(queue, turn), calls - 1) { return false }
+  }
+
+  is_certain(queue[1..], calls)
+}
+
+// Returns the nearest to the front who can step up without causing a jam.
+pub fn first_safe_turn(queue: [Delegate]) -> Turn? {
+  for turn in 0..min(turn_count, queue.size) {
+    if not is_jammed(without(queue, turn)) { return turn }
+  }
+
+  none
+}
