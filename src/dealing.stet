@@ -5,11 +5,15 @@ import ./clauses { Clause, Concession }
 import ./coats { Hook, hook_count }
 import ./counter { Counter, Delegate }
 import ./countries { Country }
+import ./jams
 import ./rail { Rail, Ticket }
 import ./rehearsal
 import ./ticks
 
+pub type Difficulty = ordinary | hard
+
 pub const clause_count = 6
+const min_calls_if_hard = 3
 const patience_in_seconds = [30, 40, 45, 50, 60, 70]
 
 // The first few tickets are clean, so that a new player can find their feet.
@@ -50,20 +54,30 @@ pub proof fn tickets_are_unique(queue: [Delegate], rail: Rail, ticket: Ticket) {
   claim queue.count(delegate => delegate.ticket == ticket) <= 1
 }
 
-// About one shuffle in three gets through its rehearsal.
-pub fn deal(edit rng: random.Rng, rail: Rail) -> Counter {
+// About one shuffle in three is fit to be an ordinary summit, and one in 400 to be a hard one.
+pub fn deal(edit rng: random.Rng, rail: Rail, difficulty: Difficulty = :ordinary) -> Counter {
   claim has_a_coat_each(result.queue, rail)
   claim result.is_unopened()
   claim every country: Country { result.appearances(country) == 1 }
-  claim rehearsal.succeeds_with(result)
+  claim is_fit(result, difficulty)
 
   loop {
-    counter = shuffled(edit rng, rail)
-    if rehearsal.succeeds_with(counter) { return counter }
+    counter = shuffled(edit rng, rail, difficulty)
+    if is_fit(counter, difficulty) { return counter }
   }
 }
 
-fn shuffled(edit rng: random.Rng, rail: Rail) -> Counter {
+// A hard summit's first check only saves time, by ruling out most shuffles before their rehearsal.
+pub fn is_fit(counter: Counter, difficulty: Difficulty) -> Bool {
+  match difficulty {
+    :ordinary => rehearsal.succeeds_with(counter)
+    :hard => jams.is_avoidable(counter.queue)
+      and jams.is_certain(counter.queue, min_calls_if_hard - 1)
+      and rehearsal.succeeds_with(counter, ticks_to_react: ticks.per_second / 2)
+  }
+}
+
+fn shuffled(edit rng: random.Rng, rail: Rail, difficulty: Difficulty = :ordinary) -> Counter {
   claim has_a_coat_each(result.queue, rail)
   claim result.is_unopened()
   claim every country: Country { result.appearances(country) == 1 }
@@ -74,7 +88,7 @@ fn shuffled(edit rng: random.Rng, rail: Rail) -> Counter {
   var hooks: List<Hook> = List.filled_by(hook_count, hook => hook)
   rng.shuffle(edit hooks)
 
-  concessions = deal_concessions(edit rng, countries.size)
+  concessions = deal_concessions(edit rng, countries.size, difficulty)
 
   var queue = List<Delegate>()
   for turn, country in countries {
@@ -109,8 +123,13 @@ fn shuffled(edit rng: random.Rng, rail: Rail) -> Counter {
 }
 
 // Returns what each delegate holds, in the order of the queue. Two places can be given to halves
-// that wait for their partners, but a third would block the counter, so there's never a third.
-fn deal_concessions(edit rng: random.Rng, delegate_count: Size) -> List<Concession?> {
+// that wait for their partners, but a third would block the counter, so an ordinary summit
+// never has a third.
+fn deal_concessions(
+  edit rng: random.Rng,
+  delegate_count: Size,
+  difficulty: Difficulty,
+) -> List<Concession?> {
   claim every half: Concession { result.count_of(half) <= 1 }
 
   var dealt = List<Concession?>(), owed = List<Concession>()
@@ -136,6 +155,8 @@ fn deal_concessions(edit rng: random.Rng, delegate_count: Size) -> List<Concessi
 
     dealt.push(half)
   }
+
+  if difficulty == :hard { rng.shuffle(edit dealt) }
 
   // The rest come empty-handed, but not at either end, where they'd make no difference.
   while dealt.size < delegate_count { dealt.insert(rng.between(3, dealt.size - 1), none) }

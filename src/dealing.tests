@@ -1,7 +1,7 @@
 test "every country comes once, with a ticket for a coat of its own" (seed: u32) {
   var rng = random.new(seed)
   rail = Rail.new(edit rng)
-  queue = deal(edit rng, rail).queue
+  queue = deal(edit rng, rail, each(Difficulty.all)).queue
   expect queue.size == 14 and Set.of(queue.map(delegate => delegate.country)).size == 14
 
   var claimed = Set<Int>()
@@ -31,6 +31,16 @@ test "both halves of six clauses are dealt, with no more than two clauses open" 
   }
 }
 
+test "a hard summit has both halves of six clauses, and the usual range of patience" (seed: u32) {
+  var rng = random.new(seed)
+  rail = Rail.new(edit rng)
+  counter = deal(edit rng, rail, :hard)
+  held = Set.of(counter.queue.filter_map(delegate => delegate.concession))
+  expect counter.agenda.size == 6 and held.size == 12
+  expect held.all(half => counter.agenda.has(half.clause))
+  expect counter.queue.all(delegate => 30 * 20 <= delegate.patience <= 70 * 20)
+}
+
 test "the agenda is in the order that the first halves arrive" (seed: u32) {
   var rng = random.new(seed)
   rail = Rail.new(edit rng)
@@ -45,5 +55,6 @@ test "the agenda is in the order that the first halves arrive" (seed: u32) {
 test "the first four tickets are never smudged" (seed: u32) {
   var rng = random.new(seed)
   rail = Rail.new(edit rng)
-  expect shuffled(edit rng, rail).queue[..4].all(delegate => delegate.ticket is :numbered(_))
+  expect shuffled(edit rng, rail, each(Difficulty.all)).queue[..4]
+    .all(delegate => delegate.ticket is :numbered(_))
 }

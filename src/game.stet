@@ -5,12 +5,13 @@ import random
 import ./coats { Hook }
 import ./counter { Counter, Event, Place, Turn }
 import ./countries { Country }
-import ./dealing
+import ./dealing { Difficulty }
 import ./motor { Motor, Push }
 import ./rail { Rail, Ticket }
-import ./rehearsal
 
 pub type Game {
+  pub readonly seed: u32,
+  pub readonly difficulty: Difficulty,
   pub readonly rail: Rail,
   pub readonly motor: Motor,
   pub readonly counter: Counter,
@@ -60,21 +61,21 @@ pub type Game {
     }
   }
 
-// The same seed always gives the same evening.
-pub fn Game.new(seed: u32) -> Game {
+// The same seed and difficulty always give the same evening.
+pub fn Game.new(seed: u32, difficulty: Difficulty = :ordinary) -> Game {
   claim dealing.has_a_coat_each(result.counter.queue, result.rail)
   claim result.rail.whereabouts.all(place => place == :on_hook)
-  claim rehearsal.succeeds_with(result.counter)
+  claim dealing.is_fit(result.counter, difficulty)
   claim result.counter.is_unopened()
 
   var rng = random.new(seed)
   rail = Rail.new(edit rng)
-  counter = dealing.deal(edit rng, rail)
+  counter = dealing.deal(edit rng, rail, difficulty)
   prove every ticket: Ticket { counter.holders_of(ticket) <= 1 } by {
     dealing.tickets_are_unique(counter.queue, rail, ticket)
   }
 
-  Game { rail, motor: Motor.new(), counter }
+  Game { seed, difficulty, rail, motor: Motor.new(), counter }
 }
 
 pub fn Game.spin(edit self, push: Push, is_held: Bool = false) {

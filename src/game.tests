@@ -1,6 +1,8 @@
 import codec
 import sha256
+import ./clauses { Clause }
 import ./counter { Departure }
+import ./jams
 import ./rehearsal
 
 fn Game.run(edit self, tick_count: Int) {
@@ -116,8 +118,8 @@ test "brisk service gets everybody home, and settles nothing" (seed: u32) {
 }
 
 // Returns a short hash of all that a summit's number decides.
-fn fingerprint(seed: u32) -> Text {
-  game = Game.new(seed)
+fn fingerprint(seed: u32, difficulty: Difficulty = :ordinary) -> Text {
+  game = Game.new(seed, difficulty)
   var hash = sha256.Sha256.new()
 
   // The hashes are older than this field.
@@ -129,4 +131,93 @@ fn fingerprint(seed: u32) -> Text {
 test "each summit number deals the summit that it always has" {
   expect [1, 42, 1815, 4294967295].map(seed => fingerprint(u32(seed)))
     == ["7869bb47", "44248cc7", "6f2e0bcf", "fd43615c"]
+}
+
+test "each number deals the hard summit that it always has" {
+  expect [1, 42, 1815, 4294967295].map(seed => fingerprint(u32(seed), :hard))
+    == ["687f355f", "cc5d25b5", "3fee365b", "08c47b02"]
+}
+
+// Plays on the real rail. No key is pressed until half a second after the look that decides it.
+fn check_win_by_calling(take game: Game) {
+  while not game.counter.is_deserted() {
+    place = rehearsal.next_to_leave(game.counter) else {
+      game.tick()
+      continue
+    }
+
+    game.run(10)
+    elapsed = game.fetch_by_hand(place)
+    expect elapsed <= 60
+    game.run(90 - elapsed)
+    while rehearsal.is_negotiating(game.counter, place) { game.tick() }
+    if not rehearsal.can_be_spared(game.counter, place) { continue }
+
+    game.run(10)
+    game.serve(place)
+    turn = jams.first_safe_turn(game.counter.queue) else continue
+    game.run(10)
+    expect game.counter.queue.size <= 11
+    game.call(turn)
+  }
+
+  expect game.counter.drafts.count((_, draft) => draft.is_settled()) == 6
+  expect game.counter.departures.count(departure => departure.mood == :content) == 14
+  expect game.counter.out_of_turn.size >= 3
+}
+
+// Returns every order of stepping up with two or fewer out of turn, as positions in the dealt
+// queue.
+fn orders_with_two_calls() -> Set<List<Int>> {
+  var orders = Set.of([List.filled_by(14, position => position)])
+  for _ in 0..2 {
+    for order in orders.keys() {
+      for step in 0..14 {
+        if not order[step..].is_sorted() { continue }
+        for from in step + 1..min(step + 4, 14) {
+          var changed = copy order
+          changed.insert(step, changed.remove(from))
+          orders.add(changed)
+        }
+      }
+    }
+  }
+
+  orders
+}
+
+const cheap_orders = orders_with_two_calls().keys()
+
+// Whether three halves ever have stepped up while their partners are all still in the queue.
+fn comes_to_a_jam(counter: Counter, order: [Int]) -> Bool {
+  var unpartnered = Set<Clause>()
+  for position in order {
+    half = counter.queue[position].concession else continue
+    if unpartnered.has(half.clause) {
+      _ = unpartnered.swap_remove(half.clause)
+    } else {
+      unpartnered.add(half.clause)
+    }
+
+    if unpartnered.size == 3 { return true }
+  }
+
+  false
+}
+
+fn check_hard_summit(seed: u32) {
+  game = Game.new(seed, :hard)
+  expect cheap_orders.all(order => comes_to_a_jam(game.counter, order))
+  check_win_by_calling(game)
+}
+
+test "hard summits 0 to 999 can be won by calling, and jam with two calls or fewer" {
+  set_time_limit(120s)
+  first = 50 * each(0..20)
+  for seed in first..first + 50 { check_hard_summit(u32(seed)) }
+}
+
+test "so can any other hard summit" (seed: u32) {
+  set_time_limit(120s)
+  check_hard_summit(seed)
 }

@@ -1,25 +1,43 @@
 // An imaginary attendant, who plays a summit through before it's offered to the player. This
-// attendant is unhurried and never looks at the queue.
+// attendant is unhurried, and calls only to avoid a jam, which no ordinary summit has.
 import ./counter { Counter, Pair, Place, place_count }
+import ./jams
 import ./ticks
 
 const ticks_to_fetch = 5 * ticks.per_second
 
 // Returns whether the attendant settles every clause and sends everybody home in their coat.
-pub fn succeeds_with(opening: Counter) -> Bool {
+//
+// Each action comes `ticks_to_react` after the look that decides it. So a fetch starts that late,
+// and is still under way at the last look before serving.
+pub fn succeeds_with(opening: Counter, ticks_to_react: Size = 0) -> Bool {
   var counter = copy opening
   while not counter.is_deserted() {
+    if counter.departures.size > counter.signatures() { return false }
+
     place = next_to_leave(counter) else {
       _ = counter.tick()
       continue
     }
 
-    for _ in 0..ticks_to_fetch { _ = counter.tick() }
+    run(edit counter, ticks_to_fetch)
     while is_negotiating(counter, place) { _ = counter.tick() }
-    if can_be_spared(counter, place) { _ = counter.send_home(place) }
+    if not can_be_spared(counter, place) { continue }
+
+    run(edit counter, ticks_to_react)
+    _ = counter.send_home(place)
+
+    // The first three have long stepped up, and the place stays vacant for a second.
+    turn = jams.first_safe_turn(counter.queue) else continue
+    run(edit counter, ticks_to_react)
+    if counter.call(turn) is some(:stood_ground(_)) { return false }
   }
 
   counter.is_triumph()
+}
+
+fn run(edit counter: Counter, tick_count: Size) {
+  for _ in 0..tick_count { _ = counter.tick() }
 }
 
 // Chooses whose coat to fetch: the least patient of those who can go now or after their handshake.
