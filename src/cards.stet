@@ -1,6 +1,7 @@
 // The cards that are shown while the clock is stopped.
 import extra/tui { Frame, Style }
 import ./counter { Counter }
+import ./game { Game }
 import ./stage { brass, faint, plain, put_box, put_centered, strong }
 import ./treaty
 
@@ -39,6 +40,22 @@ pub fn draw_briefing(edit frame: Frame, prompt: Str) {
   }
 
   put_centered(edit frame, middle, 22, " {prompt} ", Style { ..strong, reverse: true })
+}
+
+// This goes on the briefing, while the summit can still be changed.
+pub fn draw_choice(edit frame: Frame, game: Game) {
+  chosen = "Chosen: {game.difficulty.name.upper_ascii()} summit {game.seed}"
+  put_centered(
+    edit frame,
+    middle,
+    21,
+    "{chosen}    h: switch to {game.difficulty.other().name}",
+    strong,
+  )
+}
+
+pub fn draw_hard_sign(edit frame: Frame) {
+  frame.put(1, 21, " HARD SUMMIT ", Style { ..heading, reverse: true })
 }
 
 // This covers the deserted counter, and leaves the agenda and the rail in view.

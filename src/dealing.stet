@@ -12,6 +12,10 @@ import ./ticks
 
 pub type Difficulty = ordinary | hard
 
+pub fn Difficulty.other(self) -> Difficulty {
+  if self == :hard { :ordinary } else { :hard }
+}
+
 pub const clause_count = 6
 const min_calls_if_hard = 3
 const patience_in_seconds = [30, 40, 45, 50, 60, 70]

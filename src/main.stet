@@ -1,4 +1,4 @@
-// cloakroom [--seed N]
+// cloakroom [--hard] [--seed N]
 //
 // Plays one game of Cloakroom Diplomacy on the terminal, and prints the treaty.
 import cli
@@ -13,6 +13,7 @@ import ./view { App }
 // Fetch coats at a failed summit, and keep the right delegates waiting together.
 data Options {
   seed: u32?,  // play this summit, and not a random one
+  hard: Bool,  // play a summit that can't be won without calling out of turn
 }
 
 Options is cli.Cli { seed as "--seed N" }
@@ -36,12 +37,15 @@ fn run_on_screen(edit app: App) -> ui.Ending {
 fn main() -> u8 {
   options = cli.read<Options>("cloakroom") catch e { return cli.report(e) }
   seed = options.seed else u32(Random.below(100_000))
-  var app = App { game: Game.new(seed) }
+  var app = App { game: Game.new(seed, if options.hard { :hard } else { :ordinary }) }
   ending = run_on_screen(edit app) catch e {
     return io.report(1, "cloakroom: can't use the terminal: {e}")
   }
 
   if ending is :interrupted { return 130 }  // as a shell reports Ctrl-C
-  if app.phase is not :briefing { Console.print(treaty.document(app.game.counter, seed)) }
+  if app.phase is not :briefing {
+    Console.print(treaty.document(app.game.counter, seed, app.game.difficulty))
+  }
+
   0
 }

@@ -35,13 +35,45 @@ test "--seed chooses the summit" {
   expect Stdout.out.contains(treaty.document(Game.new(4294967295).counter, 4294967295))
 }
 
+test "--hard deals a hard summit, and so does h on the opening card" {
+  run_as_written()
+  (options, keys, is_hard) = each(
+    ("--hard --seed 1815", "\rqq", true),
+    ("--seed 1815", "h\rqq", true),
+    ("--seed 1815", "hh\rqq", false),
+    ("--seed 1815", "\rphq", false),
+    ("--hard --seed 1815", "h\rqq", false),
+  )
+  Env.arguments = options.words().map(word => "{word}")
+  Stdin.after(1s, keys)
+  expect main() == 0
+  game = Game.new(1815, if is_hard { :hard } else { :ordinary })
+  expect Stdout.out.ends_with("{treaty.document(game.counter, 1815, game.difficulty)}\n")
+  expect Stdout.out.contains(
+    if is_hard { "  Hard Summit No. 1815\n" } else { "  Summit No. 1815\n" }
+  )
+}
+
+test "--hard by itself deals a random hard summit, whose number deals it again" {
+  run_as_written()
+  Env.arguments = ["--hard"]
+  Stdin.after(1s, "\rqq")
+  expect main() == 0
+  number = printed_number()
+  expect Stdout.out.contains(treaty.document(Game.new(number, :hard).counter, number, :hard))
+}
+
+fn printed_number() -> u32 {
+  rest = Stdout.out.cut_bytes("Summit No. ").1 else panic("the treaty has no number")
+  u32(rest.cut('\n').0.trim().to_int() else panic("that isn't a number"))
+}
+
 test "the number on a random summit's treaty deals that summit again" {
   run_as_written()
   Stdin.after(1s, "\rqq")
   expect main() == 0
-  rest = Stdout.out.cut_bytes("Summit No. ").1 else panic("the treaty has no number")
-  number = rest.cut('\n').0.trim().to_int() else panic("that isn't a number")
-  expect Stdout.out.contains(treaty.document(Game.new(u32(number)).counter, u32(number)))
+  number = printed_number()
+  expect Stdout.out.contains(treaty.document(Game.new(number).counter, number))
 }
 
 test "an evening that runs to its end prints its treaty, after Enter" {

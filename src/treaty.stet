@@ -3,6 +3,7 @@ import extra/tui
 import ./clauses { Clause }
 import ./counter { Counter, Departure, Mood, place_count }
 import ./countries { Country }
+import ./dealing { Difficulty }
 
 const page_width = 66
 
@@ -41,9 +42,10 @@ pub fn verdict(counter: Counter) -> Str {
   }
 }
 
-pub fn document(counter: Counter, seed: u32) -> Text {
+pub fn document(counter: Counter, seed: u32, difficulty: Difficulty = :ordinary) -> Text {
+  summit = if difficulty == :hard { "Hard Summit" } else { "Summit" }
   rule = "=".repeat(page_width)
-  heading = [rule, centered(title(settled_count(counter))), centered("Summit No. {seed}"), rule]
+  heading = [rule, centered(title(settled_count(counter))), centered("{summit} No. {seed}"), rule]
   var parts: List<Text> = [
     heading.join("\n"),
     wrapped(

@@ -42,6 +42,10 @@ fn ask_for_room() {
 fn respond(edit app: App) {
   match app.phase {
     :briefing | :paused => {
+      if app.phase is :briefing and ui.is_pressed(:char('h')) {
+        app.game = Game.new(app.game.seed, app.game.difficulty.other())
+      }
+
       if is_any_pressed([:enter, :char(' '), :char('p'), :escape]) { app.phase = :playing }
       if ui.is_pressed(:char('q')) { ui.quit() }
     }
@@ -82,7 +86,10 @@ fn is_any_pressed(keys: [tui.Key]) -> Bool { keys.any(key => ui.is_pressed(key))
 fn picture(app: App) -> Frame {
   var frame = Frame.new((stage.width, stage.height))
   match app.phase {
-    :briefing => cards.draw_briefing(edit frame, "Enter: open the cloakroom    q: quit")
+    :briefing => {
+      cards.draw_briefing(edit frame, "Enter: open the cloakroom    q: quit")
+      cards.draw_choice(edit frame, app.game)
+    }
     :paused => cards.draw_briefing(
       edit frame,
       "Paused    Enter: go on    q: close early, and print the treaty",
@@ -104,4 +111,5 @@ fn draw_cloakroom(edit frame: Frame, game: Game) {
   counter_view.draw(edit frame, game)
   talk_view.draw(edit frame, game.counter)
   rail_view.draw(edit frame, game)
+  if game.difficulty == :hard { cards.draw_hard_sign(edit frame) }
 }

@@ -1,5 +1,6 @@
 // A Session runs the view with no terminal.
 import ./counter { Place, Turn }
+import ./dealing { Difficulty }
 import ./legibility
 import ./readout
 import ./treaty
@@ -11,9 +12,9 @@ const down = "\x1b[B"
 
 type Player { app: App, session: ui.Session }
 
-fn Player.new(seed: u32, phase: Phase = :playing) -> Player {
+fn Player.new(seed: u32, phase: Phase = :playing, difficulty: Difficulty = :ordinary) -> Player {
   var player = Player {
-    app: App { game: Game.new(seed), phase },
+    app: App { game: Game.new(seed, difficulty), phase },
     session: ui.Session.new((80, 24)),
   }
 
@@ -282,10 +283,11 @@ type Action = spin(Push) | grab | serve(Place) | call(Turn) | idle(seconds: u8)
 
 test "whatever is pressed, the screen shows the game and nobody's coat goes missing" (
   seed: u32,
+  difficulty: Difficulty,
   actions: List<Action>,
 ) {
   set_time_limit(120s)
-  var player = Player.new(seed)
+  var player = Player.new(seed, :playing, difficulty)
   for action in actions {
     match action {
       :spin(push) => player.press([left, right, down, up][Int(push)])
@@ -565,4 +567,27 @@ test "the briefing, a pause and the reminder of keys explain calling and its pri
   screen = player.screen()
   expect screen.contains("a s d f") and screen.contains("passed over")
   expect screen.contains("loses 5") and screen.contains("twice")
+}
+
+test "h switches between the two summits of a number, and the opening card says which" {
+  var player = Player.new(1815, :briefing)
+  expect player.screen().contains("Chosen: ORDINARY summit 1815    h: switch to hard")
+  player.press("h")
+  expect player.screen().contains("Chosen: HARD summit 1815    h: switch to ordinary")
+  expect player.app.game == Game.new(1815, :hard)
+  player.press("h")
+  expect player.screen().contains("ORDINARY") and player.app.game == Game.new(1815)
+}
+
+test "h does nothing once the cloakroom has opened" {
+  var player = Player.new(1815, each(:playing, :paused, :closed), each(Difficulty.all))
+  (game, screen) = (copy player.app.game, player.screen())
+  player.press("h")
+  expect player.app.game == game and player.screen() == screen and not screen.contains("h: switch")
+}
+
+test "the screen shows in play whether the summit is hard" {
+  difficulty = each(Difficulty.all)
+  var player = Player.new(1815, :playing, difficulty)
+  expect player.screen().contains("HARD SUMMIT") == (difficulty == :hard)
 }
