@@ -110,9 +110,14 @@ pub type Counter {
     every pair: Pair { counts_small_talk_fairly(old self, self, pair) }
   }
 
-  claim every pub method {
-    @queue.size <= (old @queue).size and @queue == (old @queue)[(old @queue).size - @queue.size..]
+  // The queue changes only as delegates step up, and only a call takes anyone out of turn.
+  claim every pub method except [call] {
+    has_moved_up(old self, self, (old @queue).size - @queue.size)
   }
+
+  // Nobody is passed over more than twice, or runs out of patience in the queue.
+  claim every delegate in @queue { can_bear_the_queue(delegate) }
+  claim @called == 0 or can_be_called(@queue, @called)
 
   // No concession is ever made up or copied.
   claim every pub method {
@@ -149,6 +154,8 @@ pub fn Counter.new(take queue: List<Delegate>) -> Counter {
   proved require every concession: Concession {
     queue.count(delegate => delegate.concession == concession) <= 1
   }
+
+  proved require every delegate in queue { can_bear_the_queue(delegate) }
 
   claim result.queue == old queue
   claim result.is_unopened()
@@ -246,6 +253,7 @@ pub fn Counter.tick(edit self) -> List<Event> {
 
   // The queue steps up, and every tick brings closing time nearer.
   claim every place: Place { steps_up(old self, self, place) }
+  claim has_moved_up(old self, self, newcomers(old self, place_count))
   claim (old self).is_deserted() or @max_ticks_left() < (old self).max_ticks_left()
 
   var events = List<Event>()
@@ -296,6 +304,18 @@ pub fn Counter.in_the_way_of(self, turn: Turn) -> Delegate? {
 
 // Chooses who steps up next, in place of any earlier choice.
 pub fn Counter.call(edit self, turn: Turn) -> Event? {
+  // A call changes nothing but who is called, and not even that if it can't be made.
+  claim identical(self, Counter { ..old self, called: @called })
+  claim @called == if can_be_called(@queue, turn) { turn } else { old @called }
+
+  // A refusal names the first delegate in the way.
+  claim (result is none) == (turn >= @queue.size or can_be_called(@queue, turn))
+  claim every ahead in 0..turn {
+    if turn < @queue.size and can_be_called(@queue, ahead) and @queue[ahead].times_passed == 2 {
+      result == :stood_ground(@queue[ahead].country)
+    }
+  }
+
   if turn >= @queue.size { return none }
   if @in_the_way_of(turn) is some(delegate) { return :stood_ground(delegate.country) }
 
@@ -320,7 +340,7 @@ fn Counter.can_swap(self, pair: Pair) -> Bool {
 
 // One tick of conversation passes.
 fn Counter.converse(edit self) -> Event? {
-  claim @queue == old @queue and @departures == old @departures
+  claim has_moved_up(old self, self, 0) and @departures == old @departures
   claim every place: Place { has_talked(old self, self, place) }
   claim every pair: Pair {
     @small_talk[pair] == (old @small_talk)[pair] + Int(is_chatting(old self, pair))
@@ -372,7 +392,7 @@ fn Counter.chat(edit self, pair: Pair) -> Event? {
 fn Counter.pass_time(edit self, edit events: List<Event>) {
   claim identical(@drafts, old @drafts)
   claim every place: Place { has_waited(old self, self, place) }
-  claim @queue == (old @queue)[min(ready_places(old self, place_count), (old @queue).size)..]
+  claim has_moved_up(old self, self, newcomers(old self, place_count))
   claim @departures == old @departures + walkouts(old self, place_count)
   claim @signatures() == (old self).signatures()
   claim every pair: Pair {
@@ -393,7 +413,7 @@ fn Counter.pass_time(edit self, edit events: List<Event>) {
   for place in 0..place_count {
     invariant every done in 0..place { has_waited(old self, self, done) }
     invariant every later in place..place_count { @places[later] == (old @places)[later] }
-    invariant @queue == (old @queue)[min(ready_places(old self, place), (old @queue).size)..]
+    invariant has_moved_up(old self, self, newcomers(old self, place))
     invariant @departures == old @departures + walkouts(old self, place)
     invariant every half: Concession {
       copies_of(self, half) == copies_of(old self, half) - copies_walking_out(old self, place, half)
@@ -427,6 +447,13 @@ fn Counter.wait(edit self, place: Place) -> Event? {
 
 // The called delegate takes this place, and passes over everyone who was ahead.
 fn Counter.step_up(edit self, place: Place) {
+  proved require @places[place] == :vacant(0) and not @queue.is_empty()
+  claim has_moved_up(old self, self, 1) and @places[place] == :taken((old @queue)[old @called])
+  claim every half: Concession { copies_of(self, half) == copies_of(old self, half) }
+  claim every country: Country { @appearances(country) == (old self).appearances(country) }
+  claim every ticket: Ticket { @holders_of(ticket) == (old self).holders_of(ticket) }
+  claim @max_ticks_left() < (old self).max_ticks_left()
+
   delegate = @queue.remove(@called)
   for turn in 0..@called {
     @queue[turn].patience -= passing_penalty

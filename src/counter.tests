@@ -47,8 +47,8 @@ test "the wrong coat costs five seconds, which may be the last" {
 }
 
 test "with no service, everybody leaves angry" {
-  var counter = Counter.new(Country.all.map(country => delegate(country, 10)))
-  _ = counter.run(60 * ticks.per_second)
+  var counter = Counter.new(Country.all.map(country => delegate(country, 15)))
+  _ = counter.run(85 * ticks.per_second)
   expect counter.is_deserted()
   expect counter.departures == Country.all.map(country => Departure { country, mood: :angry })
 }

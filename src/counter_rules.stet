@@ -54,7 +54,8 @@ spec fn stays(before: Counter, after: Counter, place: Place) -> Bool {
 // Whatever the delegate at this place holds after a change, there's a fair reason for it.
 spec fn holds_fairly(before: Counter, after: Counter, place: Place) -> Bool {
   :taken(now) = after.places[place] else return true
-  :taken(was) = before.places[place] else return before.queue.has(now)
+  :taken(was) = before.places[place]
+    else return any n in 0..place_count { is_in_line(before, n, now) }
   stays(before, after, place)
     and (now.concession == was.concession
       or (now.concession is none
@@ -193,10 +194,13 @@ spec fn walkouts(counter: Counter, places: Int) -> [Departure] {
   walkouts(counter, places - 1) + walkout(counter, places - 1, 1)
 }
 
-// Nothing has happened yet: nobody has stepped up or left, and no clause has been discussed.
+// Nothing has happened yet: nobody has been called, stepped up or left, and no clause has been
+// discussed.
 pub spec fn Counter.is_unopened(self) -> Bool {
   @drafts.is_empty()
     and @departures.is_empty()
+    and @called == 0
+    and @out_of_turn.is_empty()
     and every place: Place { @places[place] is :vacant(_) }
 }
 
@@ -213,17 +217,70 @@ spec fn appearances_at(occupancy: Occupancy, country: Country) -> Int {
   if occupancy is :taken(delegate) and delegate.country == country { 1 } else { 0 }
 }
 
-// A vacant place counts down, and then goes to the first in the queue, exactly as they were. If
-// several places are ready at once, they're filled from the left.
+// This delegate has been passed over twice at most, and would still have patience after twice.
+pub spec fn can_bear_the_queue(delegate: Delegate) -> Bool {
+  delegate.times_passed <= 2
+    and delegate.patience > (2 - delegate.times_passed) * 5 * ticks.per_second
+}
+
+// Somebody is at this position, and nobody ahead of them has been passed over twice.
+spec fn can_be_called(queue: [Delegate], turn: Int) -> Bool {
+  turn < queue.size and every ahead in 0..turn { queue[ahead].times_passed < 2 }
+}
+
+spec fn is_passed_over(was: Delegate, now: Delegate) -> Bool {
+  now.patience == was.patience - 5 * ticks.per_second
+    and now.times_passed == was.times_passed + 1
+    and now.country == was.country
+    and now.ticket == was.ticket
+    and now.concession == was.concession
+}
+
+// With no more calls, this delegate steps up after n others. The called one is first, exactly as
+// they were. Then come those who were ahead, passed over once more, and then the rest.
+spec fn is_in_line(counter: Counter, n: Int, delegate: Delegate) -> Bool {
+  if not (0 <= n < counter.queue.size and counter.called < counter.queue.size) { return false }
+  if n == 0 { return delegate == counter.queue[counter.called] }
+  if n <= counter.called { return is_passed_over(counter.queue[n - 1], delegate) }
+  delegate == counter.queue[n]
+}
+
+// This many have left the queue. The first used up any call, and is on record if it was out of
+// turn.
+spec fn has_moved_up(before: Counter, after: Counter, count: Int) -> Bool {
+  if count == 0 {
+    return after.queue == before.queue
+      and after.called == before.called
+      and after.out_of_turn == before.out_of_turn
+  }
+
+  count > 0
+    and after.queue.size == before.queue.size - count
+    and after.called == 0
+    and after.out_of_turn == before.out_of_turn + called_out_of_turn(before)
+    and every n in 0..after.queue.size { is_in_line(before, count + n, after.queue[n]) }
+}
+
+spec fn called_out_of_turn(counter: Counter) -> [Country] {
+  if 0 < counter.called < counter.queue.size { [counter.queue[counter.called].country] } else { [] }
+}
+
+// A vacant place counts down, and then goes to the next in line. If several places are ready at
+// once, they're filled from the left.
 spec fn steps_up(before: Counter, after: Counter, place: Place) -> Bool {
   :vacant(delay) = before.places[place] else return true
   if delay > 0 { return after.places[place] == :vacant(delay - 1) }
   turn = ready_places(before, place)
   if turn < before.queue.size {
-    after.places[place] == :taken(before.queue[turn])
+    after.places[place] is :taken(delegate) and is_in_line(before, turn, delegate)
   } else {
     after.places[place] == :vacant(0)
   }
+}
+
+// How many step up to the first few places on the next tick.
+spec fn newcomers(counter: Counter, places: Int) -> Int {
+  min(ready_places(counter, places), counter.queue.size)
 }
 
 // How many of the first few places are ready for the next delegate.

@@ -51,7 +51,7 @@ pub type Game {
   claim every method except [serve] { @counter.signatures() == (old @counter).signatures() }
 
   // The rail's keys change nothing at the counter, and nothing puts off closing time.
-  claim every method except [serve, tick] { identical(@counter, old @counter) }
+  claim every method except [serve, call, tick] { identical(@counter, old @counter) }
   claim every method { @counter.max_ticks_left() <= (old @counter).max_ticks_left() }
 
   // Only the player's own grab takes a coat off its hook.
@@ -135,6 +135,9 @@ pub fn Game.serve(edit self, place: Place) {
 
 // Calls the delegate at this position in the queue to the next place that's filled.
 pub fn Game.call(edit self, turn: Turn) {
+  claim identical(@counter, after_call(old @counter, turn))
+  claim @rail == old @rail and @motor == old @motor
+
   if @counter.call(turn) is some(refusal) { @news = refusal }
 }
 

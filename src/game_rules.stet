@@ -27,6 +27,11 @@ fn after_offense(take counter: Counter, place: Place) -> Counter {
   counter
 }
 
+fn after_call(take counter: Counter, turn: Turn) -> Counter {
+  _ = counter.call(turn)
+  counter
+}
+
 fn after_push(take motor: Motor, push: Push, is_held: Bool) -> Motor {
   motor.push(push, is_held)
   motor
