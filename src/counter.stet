@@ -4,6 +4,7 @@ part counter_rules
 
 import ./clauses { Clause, Concession, Draft }
 import ./countries { Country }
+import ./jams
 import ./rail { Ticket }
 import ./ticks
 
@@ -113,6 +114,12 @@ pub type Counter {
   // The queue changes only as delegates step up, and only a call takes anyone out of turn.
   claim every pub method except [call] {
     has_moved_up(old self, self, (old @queue).size - @queue.size)
+  }
+
+  // These two make a jam final: nothing brings back a lost clause, and every clause is needed.
+  claim every pub method { @follows(old self) }
+  claim every delegate in @queue {
+    if delegate.concession is some(half) { @agenda.has(half.clause) }
   }
 
   // Nobody is passed over more than twice, or runs out of patience in the queue.

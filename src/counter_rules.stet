@@ -346,3 +346,22 @@ pub spec fn Counter.holders_of(self, ticket: Ticket) -> Int {
 spec fn holders_at(occupancy: Occupancy, ticket: Ticket) -> Int {
   if occupancy is :taken(delegate) and delegate.ticket == ticket { 1 } else { 0 }
 }
+
+// A lost clause stays lost, and those who leave the queue do so in line, for places that were
+// vacant.
+pub spec fn Counter.follows(self, before: Counter) -> Bool {
+  count = before.queue.size - @queue.size
+  held = jams.holdings(before.queue)
+  @agenda == before.agenda
+    and (every clause: Clause {
+      if before.is_lost(clause) { @is_lost(clause) }
+    })
+    and 0 <= count <= before.places.count(place => place is :vacant(_))
+    and @out_of_turn.size == before.out_of_turn.size + Int(count > 0 and before.called > 0)
+    and jams.holdings(@queue)
+      == if count == 0 {
+        held
+      } else {
+        (held[..before.called] + held[before.called + 1..])[count - 1..]
+      }
+}

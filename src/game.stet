@@ -6,6 +6,7 @@ import ./coats { Hook }
 import ./counter { Counter, Event, Place, Turn }
 import ./countries { Country }
 import ./dealing { Difficulty }
+import ./jams
 import ./motor { Motor, Push }
 import ./rail { Rail, Ticket }
 
@@ -47,6 +48,10 @@ pub type Game {
     }
   }
 
+  // A hard summit always needs a third call, which `hard_win_takes_three_calls` spells out.
+  claim if @difficulty == :hard { jams.needs_more_than(@counter, 2) }
+  claim every method { @difficulty == old @difficulty }
+
   // Nobody goes home content without being served.
   claim every method except [serve] { @counter.signatures() == (old @counter).signatures() }
 
@@ -67,6 +72,7 @@ pub fn Game.new(seed: u32, difficulty: Difficulty = :ordinary) -> Game {
   claim result.rail.whereabouts.all(place => place == :on_hook)
   claim dealing.is_fit(result.counter, difficulty)
   claim result.counter.is_unopened()
+  claim result.seed == seed and result.difficulty == difficulty
 
   var rng = random.new(seed)
   rail = Rail.new(edit rng)
@@ -150,4 +156,5 @@ pub fn Game.tick(edit self) {
 
   @motor.tick()
   if @counter.tick().last() is some(event) { @news = event }
+  proof if @difficulty == :hard { jams.need_outlasts_change(old @counter, @counter, 2) }
 }

@@ -2,7 +2,6 @@ import codec
 import sha256
 import ./clauses { Clause }
 import ./counter { Departure }
-import ./jams
 import ./rehearsal
 
 fn Game.run(edit self, tick_count: Int) {

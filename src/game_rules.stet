@@ -11,6 +11,14 @@ spec fn Game.has_coat_for(self, place: Place) -> Bool {
     and delegate.ticket.matches(hook, @rail.coats[hook])
 }
 
+// However it's played, a hard summit is never won in full with fewer than three out of turn.
+pub proof fn hard_win_takes_three_calls(game: Game) {
+  require game.difficulty == :hard
+  claim if game.counter.is_triumph() { game.counter.out_of_turn.size >= 3 }
+
+  jams.triumph_meets_need(game.counter, 2)
+}
+
 // A claim can't call a method that edits, so these give the value that it leaves.
 fn after_tick(take counter: Counter) -> Counter {
   _ = counter.tick()

@@ -1,24 +1,32 @@
 // Three halves whose partners are all still in the queue jam the counter, since nobody can leave
 // without losing a clause. That depends only on the order of stepping up, and not on any timing.
+part jams_rules
+
 import ./clauses { Clause }
-import ./counter { Delegate, Turn, place_count, turn_count }
+import ./counter { Counter, Delegate, Place, Turn, place_count, turn_count }
 
 // Whether everyone who has left this queue, taken together, would jam the counter.
 fn is_jammed(queue: [Delegate]) -> Bool {
-  var is_split = [false; Clause.all.size]
-  for delegate in queue {
-    if delegate.concession is some(half) {
-      is_split[Int(half.clause)] = not is_split[Int(half.clause)]
+  claim result == (split_count(holdings(queue)) >= 3)
+
+  var halves = [0; Clause.all.size]
+  for turn, delegate in queue {
+    invariant every clause: Clause {
+      halves[Int(clause)] == holdings(queue[..turn]).count_of(clause)
     }
+
+    if delegate.concession is some(half) { halves[Int(half.clause)] += 1 }
   }
 
-  is_split.count(flag => flag) >= place_count
+  Clause.all.count(clause => halves[Int(clause)] == 1) >= place_count
 }
 
 fn without(queue: [Delegate], turn: Turn) -> List<Delegate> { queue[..turn] + queue[turn + 1..] }
 
 // Whether every order of stepping up comes to a jam, if no more than this many are out of turn.
 pub fn is_certain(queue: [Delegate], calls: Size) -> Bool {
+  claim if result { is_doomed(holdings(queue), calls) }
+
   if is_jammed(queue) { return true }
   if queue.is_empty() { return false }
 
