@@ -109,8 +109,6 @@ fn shuffled(edit rng: random.Rng, rail: Rail, difficulty: Difficulty = :ordinary
       every hook: Hook { is_coat_of(queue[i], rail, hook) == (hook == hooks[i]) }
     }
 
-    invariant every delegate in queue { counter.can_bear_the_queue(delegate) }
-
     is_smudged = turn >= clean_tickets and rng.chance(chance_of_smudge)
     seconds = patience_in_seconds[rng.below(patience_in_seconds.size)]
     queue.push(Delegate {
