@@ -63,7 +63,8 @@ pub fn deal(edit rng: random.Rng, rail: Rail, difficulty: Difficulty = :ordinary
   claim has_a_coat_each(result.queue, rail)
   claim result.is_unopened()
   claim every country: Country { result.appearances(country) == 1 }
-  claim is_fit(result, difficulty)
+  claim rehearsal.succeeds_with(result, if difficulty == :hard { ticks.per_second / 2 } else { 0 })
+  claim if difficulty == :hard { jams.is_doomed(jams.holdings(result.queue), 2) }
 
   loop {
     counter = shuffled(edit rng, rail, difficulty)
@@ -72,7 +73,7 @@ pub fn deal(edit rng: random.Rng, rail: Rail, difficulty: Difficulty = :ordinary
 }
 
 // A hard summit's first check only saves time, by ruling out most shuffles before their rehearsal.
-pub fn is_fit(counter: Counter, difficulty: Difficulty) -> Bool {
+fn is_fit(counter: Counter, difficulty: Difficulty) -> Bool {
   match difficulty {
     :ordinary => rehearsal.succeeds_with(counter)
     :hard => jams.is_avoidable(counter.queue)

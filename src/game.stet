@@ -9,6 +9,8 @@ import ./dealing { Difficulty }
 import ./jams
 import ./motor { Motor, Push }
 import ./rail { Rail, Ticket }
+import ./rehearsal
+import ./ticks
 
 pub type Game {
   pub readonly seed: u32,
@@ -70,7 +72,10 @@ pub type Game {
 pub fn Game.new(seed: u32, difficulty: Difficulty = :ordinary) -> Game {
   claim dealing.has_a_coat_each(result.counter.queue, result.rail)
   claim result.rail.whereabouts.all(place => place == :on_hook)
-  claim dealing.is_fit(result.counter, difficulty)
+  claim rehearsal.succeeds_with(
+    result.counter,
+    if difficulty == :hard { ticks.per_second / 2 } else { 0 },
+  )
   claim result.counter.is_unopened()
   claim result.seed == seed and result.difficulty == difficulty
 
