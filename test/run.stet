@@ -13,7 +13,19 @@ fn wait_for(terminal: net.Conn, edit screen: tui.Pane, text: Str) {
   }
 }
 
+// Once the first three have stepped up, calls the fourth in the queue.
+fn call_out_of_turn(terminal: net.Conn, edit screen: tui.Pane) {
+  wait_for(terminal, edit screen, "HARD SUMMIT")
+  wait_for(terminal, edit screen, "+7")
+  terminal.add("f".bytes)
+  wait_for(terminal, edit screen, "CALLED")
+}
+
 fn main() {
+  for is_hard in [false, true] { play(is_hard) }
+}
+
+fn play(is_hard: Bool) {
   program = settings.program("PROGRAM") else panic("PROGRAM isn't set")
   options = exec.Start {
     input: :terminal,
@@ -27,8 +39,14 @@ fn main() {
   terminal = Exec.stream(child, :input) else panic("it has no terminal")
   var screen = tui.Pane.new(80, 24, 0)
   wait_for(terminal, edit screen, "open the cloakroom")
+  if is_hard {
+    terminal.add("h".bytes)
+    wait_for(terminal, edit screen, "HARD summit")
+  }
+
   terminal.add("\r".bytes)
   wait_for(terminal, edit screen, " 01 ")
+  if is_hard { call_out_of_turn(terminal, edit screen) }
   terminal.add("\x1b[A".bytes)
   wait_for(terminal, edit screen, " 10 ")
   terminal.add(" ".bytes)
