@@ -5,6 +5,7 @@ A game for the terminal. Fetch coats from a revolving rail at a failed summit, a
     stet build
     tmp/main                # a random summit
     tmp/main --seed 1815    # the summit with this number, which is printed on its treaty
+    tmp/main --hard         # a summit that needs calls out of turn, with or without --seed
 
 It needs a terminal of at least 80 by 24 that shows Unicode. Whatever the terminal's colors, it fills the window with light text on a dark background of its own, unless `NO_COLOR` is set. The terminal gets its colors back at the end, and the treaty is plain text.
 
@@ -15,6 +16,8 @@ It needs a terminal of at least 80 by 24 that shows Unicode. Whatever the termin
 | ↓ ↑ | Spin it back or on by five |
 | Space | Take the coat at the pointer, or hang it back |
 | 1 2 3 | Hand the coat over at that place |
+| a s d f | Call the first, second, third or fourth in the queue to step up next |
+| h | On the opening card, switch between the ordinary and the hard summit of this number |
 | p | Pause, and show the rules |
 | q, then q again | Close early, and print the treaty so far |
 
@@ -28,6 +31,14 @@ Fourteen delegates queue for three places at the counter. Between them they hold
 - A smudged ticket, such as `No. 2? plum cape`, gives only the first digit and the coat's looks.
 
 Serve everyone at once and nothing gets settled. It pays to fetch a coat during a negotiation, and hold it until the handshake.
+
+### Calling out of turn
+The delegate you call takes the next place to be filled. Until then the call is free: a later one replaces it, and `a` cancels it. As they step up, everyone who was ahead of them is passed over, and loses 5 seconds of patience. Someone who has been passed over twice stands their ground, and nobody behind them can be called. The treaty lists those who stepped up out of turn.
+
+The queue shows a key, such as `[d]`, by each delegate who can be called. It marks the one who is `CALLED`, and those who have been `passed ×1` or `passed ×2`.
+
+### Hard summits
+Three halves without their partners jam the counter, since nobody can leave without losing a clause. An ordinary summit never comes to that if you call nobody. In a hard one the halves are further apart, and it takes at least three calls to win in full.
 
 ## What's proved
 The proofs are about the game's state, and stop short of the keys, the clock and the screen. They count time in ticks, which are 20 to a second, and don't rule out a crash.
@@ -45,11 +56,19 @@ The proofs are about the game's state, and stop short of the keys, the clock and
 - Every coat starts on its hook, and stays there until you grab at that hook, which is the one nearest the pointer. You carry one at most.
 
 **Waiting**
-- Each tick takes one tick of patience from everyone at the counter, and none from the queue. Waiting, or a wrong coat, makes a delegate leave only when it uses up all of their patience. Empty hands, arrows and Space cost nothing.
-- A vacant place goes to the first in the queue within a second and a tick. While the clock runs, the cloakroom is sure to empty, whatever you do.
+- Each tick takes one tick of patience from everyone at the counter. Waiting, or a wrong coat, makes a delegate leave only when it uses up all of their patience. Empty hands, arrows and Space cost nothing.
+- A vacant place goes to the called delegate, or else the first in the queue, within a second and a tick. While the clock runs, the cloakroom is sure to empty, whatever you do.
+
+**Calling**
+- A call changes nothing at the counter or on the rail but who is called. It's made exactly when somebody is at that position, and nobody ahead has been passed over twice. Otherwise any earlier call stands. A refusal names the first delegate in the way, though passing that on to the news is only tested.
+- Nobody steps up out of turn unless you called them. That uses up the call, and if several places are ready, they take the leftmost.
+- Everyone who was ahead of them loses exactly 5 seconds, and keeps their ticket and what they hold. The rest of the queue keeps its order, and nothing else costs patience there.
+- Nobody is passed over more than twice, or runs out of patience in the queue.
+- The record of those called out of turn has exactly those who stepped up ahead of somebody, in order. Printing it is only tested.
+- A hard summit is never won in full with fewer than three out of turn, however it's played.
 
 **The treaty**
-- An evening starts with everybody in the queue, and no clause discussed.
+- An evening starts with everybody in the queue, nobody called, and no clause discussed.
 - Each of the fourteen countries is always in exactly one of the queue, the counter and the record of those who have left. That record has the right country and mood for each departure.
 - The lists of who signed, who stormed off and who was still waiting have exactly those countries. Printing them under the right captions is only tested.
 
@@ -59,11 +78,12 @@ The proofs are about the game's state, and stop short of the keys, the clock and
 - Space stops the rail on the hook that was at the pointer.
 
 ## What's checked at run time
-Every summit can be won in full. Before one is dealt, an imaginary attendant who takes 5 seconds a coat has to settle all six clauses and get everyone home. That attendant can hand a coat over at the very moment of a handshake. It's proved that no summit is dealt without passing that check. That the check is right, that some summit soon passes it, and that the real rail is quick enough are only tested.
+Every summit can be won in full. Before one is dealt, an imaginary attendant who takes 5 seconds a coat has to settle all six clauses and get everyone home. In an ordinary summit, that attendant can hand a coat over at the very moment of a handshake. In a hard one, they need half a second to react. It's proved that no summit is dealt without passing that check. That the check is right, that some summit soon passes it, and that the real rail is quick enough are only tested. So is that the attendant needs no calls in an ordinary summit, and makes none in a hard one until the first three have stepped up. The tests play hard summits 0 to 999, and others at random.
 
 ## What's only tested
 - The keys and their timing, passing each one on to the game, the clock's rate, and pausing.
+- That `--hard` and `h` choose the hard summit.
 - All that's on the screen, including the news and the colors, and putting the terminal back.
-- The treaty's text: the words and names in each article, their order, its title and tally, and that its verdict is true of the evening.
+- The treaty's text: the words and names in each article, their order, its title, heading and tally, and that its verdict is true of the evening.
 - That small talk takes 5 seconds, that a wrong coat costs 5, and that an arrow is worth one hook or five.
 - That both halves of six clauses are dealt, in the order that NOTES.md allows, that the first four tickets are clean, and that a number always deals the same summit.
