@@ -1,7 +1,8 @@
 # Notes
 
 ## Open questions
-None.
+1. Less patience can make a summit impossible, which rules 6 and 14 forbid, and a number can't be dealt afresh. So that number is refused with that patience, and `h` won't switch to it. Would you rather play it anyway, with a warning?
+2. With `--patience -20` or less, a delegate in the queue can be down to 5 seconds or fewer, and can't pay what rule 13 charges. So they stand their ground. Would you rather that they stormed off?
 
 ## Rules that must always hold
 1. A clause advances only while the two delegates who hold its halves are side by side and still patient.
@@ -18,6 +19,8 @@ None.
 12. Nobody steps up out of turn unless I called them, and nobody is passed over more than twice.
 13. Being passed over costs exactly 5 seconds, and never changes what anyone holds or their ticket.
 14. Every hard summit can be won in full, but never with fewer than three called out of turn.
+15. `--patience` changes every delegate's patience by the same amount, and nothing else about the summit.
+16. The treaty's heading tells me all that I need to play the same summit again.
 
 ## Other rules
 - A delegate holds at most one concession. Neighbors with no clause to settle make small talk, and swap what they hold when it finishes.
@@ -31,13 +34,17 @@ None.
 - A conversation gets its tick before patience does, so a delegate's last tick can still finish it.
 - The called delegate, or else the first in the queue, steps up about a second after a place is vacated. That uses up the call. Places that are ready at once are filled from the left, so the called delegate takes the left one.
 - A call is free and moves nobody. A later one replaces it, and `a` cancels it and marks nobody as called. It can be made whenever the clock runs, even before the first three have stepped up, and it outlasts a pause.
-- A call to someone behind a delegate who has been passed over twice is refused. It leaves any earlier call standing, and the news names the first delegate in the way. A key with nobody at its position does nothing, and makes no news.
+- A call to someone behind a delegate who has been passed over twice, or who has 5 seconds or fewer, is refused. It leaves any earlier call standing, and the news names the first delegate in the way. A key with nobody at its position does nothing, and makes no news.
 - The treaty's last list has those who stepped up ahead of somebody, in the order that they did. It's left out if nobody did.
 - An ordinary summit is dealt with no more than two clauses ever waiting for a half that's further back in the queue. A hard one has no such limit, but has the same fourteen delegates, six clauses and range of patience.
-- An ordinary summit can be won with no calls by an attendant who takes 5 seconds a coat and reacts at once. It needn't be winnable with slower reflexes.
-- A hard summit can be won by one who takes 5 seconds a coat, needs half a second to react, and calls nobody until the first three have stepped up.
+- With its usual patience or more, an ordinary summit can be won with no calls by an attendant who takes 5 seconds a coat and reacts at once. It needn't be winnable with slower reflexes.
+- With its usual patience or more, a hard summit can be won by one who takes 5 seconds a coat, needs half a second to react, and calls nobody until the first three have stepped up.
+- With less patience, a summit of either kind may need calls, quicker fetching and exact timing. It's refused only if no way to win it in full is found.
+- Without `--seed`, no patience from -25 to 25 is refused. The number is drawn from those whose ordinary and hard summits can both be won with it, so `h` works too.
 - Each summit number deals the same ordinary summit, and the same hard one, in every version of the game, with no wait that I'd notice.
 - `h` switches between those two on the opening card, and does nothing later. A hard summit says so in play, and its treaty is headed "Hard Summit No. N".
+- `h` keeps the patience. If the other summit would be refused with it, the card says so, and the chosen one stays.
+- A bar has a cell for every 5 seconds or part of that, and is full at 14 cells.
 - The first four tickets in the queue as it's dealt are never smudged. The agenda is in that queue's order too, and calls don't change it.
 - Space stops the rail. Taking a second coat sends the first back to its own hook.
 - A wrong coat stays in hand. Serving with empty hands, or at an empty place, costs nothing.
