@@ -55,6 +55,8 @@ pub type Event =
   | swapped(Country, Country)
   // A call has been refused, since this delegate won't be passed over again.
   | stood_ground(Country)
+  // Or since being passed over would use up all of this one's patience.
+  | could_not_wait(Country)
 
 pub type Counter {
   // The clauses, in the order that their first halves were dealt.
@@ -123,7 +125,7 @@ pub type Counter {
   }
 
   // Nobody is passed over more than twice, or runs out of patience in the queue.
-  claim every delegate in @queue { can_bear_the_queue(delegate) }
+  claim every delegate in @queue { delegate.times_passed <= 2 and delegate.patience > 0 }
   claim @called == 0 or can_be_called(@queue, @called)
 
   // No concession is ever made up or copied.
@@ -162,7 +164,7 @@ pub fn Counter.new(take queue: List<Delegate>) -> Counter {
     queue.count(delegate => delegate.concession == concession) <= 1
   }
 
-  proved require every delegate in queue { can_bear_the_queue(delegate) }
+  proved require every delegate in queue { delegate.times_passed <= 2 }
 
   claim result.queue == old queue
   claim result.is_unopened()
@@ -304,9 +306,11 @@ pub fn Counter.offend(edit self, place: Place) -> Event? {
   @wear_patience(place, wrong_coat_penalty)
 }
 
-// Returns the first delegate ahead of this turn who won't be passed over again.
+// Returns the first delegate ahead of this turn who won't be passed over, or can't afford to be.
 pub fn Counter.in_the_way_of(self, turn: Turn) -> Delegate? {
-  @queue.first_items(turn).first_where(delegate => delegate.times_passed >= max_times_passed)
+  @queue.first_items(turn).first_where(
+    delegate => delegate.times_passed >= max_times_passed or delegate.patience <= passing_penalty
+  )
 }
 
 // Chooses who steps up next, in place of any earlier choice.
@@ -318,13 +322,16 @@ pub fn Counter.call(edit self, turn: Turn) -> Event? {
   // A refusal names the first delegate in the way.
   claim (result is none) == (turn >= @queue.size or can_be_called(@queue, turn))
   claim every ahead in 0..turn {
-    if turn < @queue.size and can_be_called(@queue, ahead) and @queue[ahead].times_passed == 2 {
-      result == :stood_ground(@queue[ahead].country)
+    if turn < @queue.size and can_be_called(@queue, ahead) and stands_ground(@queue[ahead]) {
+      result == refusal_by(@queue[ahead])
     }
   }
 
   if turn >= @queue.size { return none }
-  if @in_the_way_of(turn) is some(delegate) { return :stood_ground(delegate.country) }
+  if @in_the_way_of(turn) is some(delegate) {
+    if delegate.times_passed >= max_times_passed { return :stood_ground(delegate.country) }
+    return :could_not_wait(delegate.country)
+  }
 
   @called = turn
   none

@@ -206,8 +206,21 @@ test "someone who has been passed over once can be called, and keeps what that c
   expect counter.out_of_turn == [Country.all[5], Country.all[4]]
 }
 
-// Play never leaves a call standing while another would be refused, since whoever is first in the
-// queue has been passed over the most. So this queue is made by hand.
+test "nobody is passed over if it would use up all of their patience" {
+  var counter = with_queue_of(4)
+  counter.queue[1].patience = each(1, 100, 101)
+  before = copy counter
+  if counter.queue[1].patience <= 100 {
+    expect counter.call(2) == :could_not_wait(Country.all[4]) and counter == before
+  } else {
+    expect counter.call(2) is none
+    counter.replace_delegate(0)
+    expect counter.queue[1].patience == 1
+  }
+}
+
+// In play, whoever is first in the queue has been passed over the most. So this queue is made by
+// hand.
 test "a refused call names the first in the way, and leaves an earlier call standing" {
   var counter = with_queue_of(4)
   for turn in [1, 2] { counter.queue[turn].times_passed = 2 }
@@ -227,6 +240,7 @@ type Move = call(Turn) | serve(Place) | idle(ticks: u8)
 
 // The ticket's rules for the queue, which go by name and not by position.
 data QueueModel {
+  dealt_seconds: Int,
   waiting: List<Country>,
   called: Country? = none,
   passes: List<Country> = [],
@@ -237,6 +251,7 @@ fn QueueModel.call(edit self, turn: Turn) -> Event? {
   chosen = try @waiting.get(turn)
   for ahead in @waiting[..turn] {
     if @state_of(ahead).times_passed == 2 { return :stood_ground(ahead) }
+    if @state_of(ahead).patience <= 5 * 20 { return :could_not_wait(ahead) }
   }
 
   @called = chosen
@@ -245,7 +260,7 @@ fn QueueModel.call(edit self, turn: Turn) -> Event? {
 
 fn QueueModel.state_of(self, country: Country) -> Delegate {
   times_passed = @passes.count(passed => passed == country)
-  Delegate { ..delegate(country, 30 - 5 * times_passed), times_passed }
+  Delegate { ..delegate(country, @dealt_seconds - 5 * times_passed), times_passed }
 }
 
 fn QueueModel.step_up(edit self) -> Delegate {
@@ -261,8 +276,9 @@ fn QueueModel.step_up(edit self) -> Delegate {
 }
 
 test "the queue agrees with a plain model, whoever is called and served" (moves: List<Move>) {
-  var counter = Counter.new(Country.all.map(country => delegate(country, 30)))
-  var model = QueueModel { waiting: copy Country.all }
+  dealt_seconds = each(5, 10, 11, 30)
+  var counter = Counter.new(Country.all.map(country => delegate(country, dealt_seconds)))
+  var model = QueueModel { dealt_seconds, waiting: copy Country.all }
   for move in moves {
     match move {
       :call(turn) => { expect counter.call(turn) == model.call(turn) }

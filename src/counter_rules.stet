@@ -217,15 +217,22 @@ spec fn appearances_at(occupancy: Occupancy, country: Country) -> Int {
   if occupancy is :taken(delegate) and delegate.country == country { 1 } else { 0 }
 }
 
-// This delegate has been passed over twice at most, and would still have patience after twice.
-pub spec fn can_bear_the_queue(delegate: Delegate) -> Bool {
-  delegate.times_passed <= 2
-    and delegate.patience > (2 - delegate.times_passed) * 5 * ticks.per_second
+// This delegate has been passed over twice, or would have no patience left after once more.
+spec fn stands_ground(delegate: Delegate) -> Bool {
+  delegate.times_passed >= 2 or delegate.patience <= 5 * ticks.per_second
 }
 
-// Somebody is at this position, and nobody ahead of them has been passed over twice.
+spec fn refusal_by(delegate: Delegate) -> Event {
+  if delegate.times_passed == 2 {
+    :stood_ground(delegate.country)
+  } else {
+    :could_not_wait(delegate.country)
+  }
+}
+
+// Somebody is at this position, and nobody ahead of them stands their ground.
 spec fn can_be_called(queue: [Delegate], turn: Int) -> Bool {
-  turn < queue.size and every ahead in 0..turn { queue[ahead].times_passed < 2 }
+  turn < queue.size and every ahead in 0..turn { not stands_ground(queue[ahead]) }
 }
 
 spec fn is_passed_over(was: Delegate, now: Delegate) -> Bool {

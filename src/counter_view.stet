@@ -136,5 +136,6 @@ fn headline(event: Event) -> (Text, Style) {
     :settled(clause) => ("A handshake! The {clause.title} clause is settled.", good)
     :swapped(left, right) => ("{left.title} and {right.title} have swapped what they hold.", plain)
     :stood_ground(country) => ("{country.title} will not be passed over a third time.", bad)
+    :could_not_wait(country) => ("{country.title} has too little patience to be passed over.", bad)
   }
 }

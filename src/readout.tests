@@ -47,7 +47,7 @@ fn check_queue(screen: Str, counter: Counter) {
     words.add("{delegate.country.title} {seconds_left(delegate)} {holding(counter, delegate)}")
     if turn > 0 and counter.called == turn { words.add(" CALLED") }
     if delegate.times_passed > 0 { words.add(" passed ×{delegate.times_passed}") }
-    if delegate.times_passed == 2 { is_blocked = true }
+    if delegate.times_passed == 2 or delegate.patience <= 5 * 20 { is_blocked = true }
     expected.push(words)
   }
 

@@ -30,7 +30,7 @@ pub fn succeeds_with(opening: Counter, ticks_to_react: Size = 0) -> Bool {
     // The first three have long stepped up, and the place stays vacant for a second.
     turn = jams.first_safe_turn(counter.queue) else continue
     run(edit counter, ticks_to_react)
-    if counter.call(turn) is some(:stood_ground(_)) { return false }
+    if counter.call(turn) is not none { return false }
   }
 
   counter.is_triumph()
