@@ -37,10 +37,13 @@ pub fn is_certain(queue: [Delegate], calls: Size) -> Bool {
   is_certain(queue[1..], calls)
 }
 
+// Whether there's a jam once the delegate at this turn has stepped up.
+pub fn would_jam(queue: [Delegate], turn: Turn) -> Bool { is_jammed(without(queue, turn)) }
+
 // Returns the nearest to the front who can step up without causing a jam.
 pub fn first_safe_turn(queue: [Delegate]) -> Turn? {
   for turn in 0..min(turn_count, queue.size) {
-    if not is_jammed(without(queue, turn)) { return turn }
+    if not would_jam(queue, turn) { return turn }
   }
 
   none
