@@ -16,6 +16,9 @@ pub fn Difficulty.other(self) -> Difficulty {
   if self == :hard { :ordinary } else { :hard }
 }
 
+// The seconds that the player adds to every delegate's patience.
+pub type ExtraPatience = Int where -25 <= it <= 25
+
 pub const clause_count = 6
 const min_calls_if_hard = 3
 const patience_in_seconds = [30, 40, 45, 50, 60, 70]
@@ -78,8 +81,12 @@ fn is_fit(counter: Counter, difficulty: Difficulty) -> Bool {
     :ordinary => rehearsal.succeeds_with(counter)
     :hard => jams.is_avoidable(counter.queue)
       and jams.is_certain(counter.queue, min_calls_if_hard - 1)
-      and rehearsal.succeeds_with(counter, ticks_to_react: ticks.per_second / 2)
+      and rehearsal.succeeds_with(counter, ticks_to_react(:hard))
   }
+}
+
+pub fn ticks_to_react(difficulty: Difficulty) -> Size {
+  if difficulty == :hard { ticks.per_second / 2 } else { 0 }
 }
 
 fn shuffled(edit rng: random.Rng, rail: Rail, difficulty: Difficulty = :ordinary) -> Counter {

@@ -3,18 +3,20 @@ part game_rules
 
 import random
 import ./coats { Hook }
-import ./counter { Counter, Event, Place, Turn }
+import ./counter { Counter, Delegate, Event, Place, Turn }
 import ./countries { Country }
-import ./dealing { Difficulty }
+import ./dealing { Difficulty, ExtraPatience }
 import ./jams
 import ./motor { Motor, Push }
 import ./rail { Rail, Ticket }
 import ./rehearsal
+import ./search
 import ./ticks
 
 pub type Game {
   pub readonly seed: u32,
   pub readonly difficulty: Difficulty,
+  pub readonly extra_patience: ExtraPatience = 0,
   pub readonly rail: Rail,
   pub readonly motor: Motor,
   pub readonly counter: Counter,
@@ -52,7 +54,12 @@ pub type Game {
 
   // A hard summit always needs a third call, which `hard_win_takes_three_calls` spells out.
   claim if @difficulty == :hard { jams.needs_more_than(@counter, 2) }
+
+  // What the treaty's heading names stays the same all evening.
   claim every method { @difficulty == old @difficulty }
+  claim every method {
+    @seed == old @seed and @extra_patience == old @extra_patience
+  }
 
   // Nobody goes home content without being served.
   claim every method except [serve] { @counter.signatures() == (old @counter).signatures() }
@@ -87,6 +94,19 @@ pub fn Game.new(seed: u32, difficulty: Difficulty = :ordinary) -> Game {
   }
 
   Game { seed, difficulty, rail, motor: Motor.new(), counter }
+}
+
+// The same evening with more patience or less, unless no way is found to win that in full.
+pub fn Game.with_patience(seed: u32, difficulty: Difficulty, extra: ExtraPatience) -> Game? {
+  dealt = Game.new(seed, difficulty)
+  counter = Counter.new(dealt.counter.queue.map(delegate => Delegate {
+    ..delegate,
+    patience: delegate.patience + extra * ticks.per_second,
+  }))
+
+  can_be_won = rehearsal.succeeds_with(counter, dealing.ticks_to_react(difficulty))
+    or search.find_win(counter, dealt.rail) is not none
+  if can_be_won { Game { ..dealt, extra_patience: extra, counter } } else { none }
 }
 
 pub fn Game.spin(edit self, push: Push, is_held: Bool = false) {

@@ -17,7 +17,7 @@ fn Game.fetch_by_hand(edit self, place: Place) -> Int {
     if not delegate.ticket.matches(hook, coat) or @rail.carried() == hook { continue }
     var gap = (hook - @motor.hook() + 18).floor_mod(36) - 18
     while gap != 0 {
-      push = Push.all.min_by(push => (gap - push.hooks).abs()) else panic("there are pushes")
+      push = best_push(gap)
       @spin(push)
       gap -= push.hooks
       @run(5)
@@ -33,6 +33,10 @@ fn Game.fetch_by_hand(edit self, place: Place) -> Int {
   }
 
   elapsed
+}
+
+fn best_push(gap: Int) -> Push {
+  Push.all.min_by(push => (gap - push.hooks).abs()) else panic("there are pushes")
 }
 
 fn opened() -> Game {
@@ -76,10 +80,8 @@ test "whoever storms off leaves their coat on its hook" {
   expect game.rail == Game.new(1).rail
 }
 
-test "any summit can be won on the real rail, with two seconds to think about each coat" (
-  seed: u32,
-) {
-  var game = Game.new(seed)
+// Plays on the real rail, at 5 seconds a coat.
+fn check_win_without_calling(take game: Game) {
   while not game.counter.is_deserted() {
     place = rehearsal.next_to_leave(game.counter) else {
       game.tick()
@@ -96,6 +98,12 @@ test "any summit can be won on the real rail, with two seconds to think about ea
   expect game.counter.drafts.count((_, draft) => draft.is_settled()) == 6
   expect game.counter.departures.count(departure => departure.mood == :content) == 14
   expect game.rail.whereabouts.count(place => place == :handed_over) == 14
+}
+
+test "any summit can be won on the real rail, with two seconds to think about each coat" (
+  seed: u32,
+) {
+  check_win_without_calling(Game.new(seed))
 }
 
 test "brisk service gets everybody home, and settles nothing" (seed: u32) {
@@ -219,4 +227,109 @@ test "hard summits 0 to 999 can be won by calling, and jam with two calls or few
 test "so can any other hard summit" (seed: u32) {
   set_time_limit(120s)
   check_hard_summit(seed)
+}
+
+test "extra patience changes every delegate's by the same amount, and nothing else" (
+  seed: u32,
+  difficulty: Difficulty,
+  extra: ExtraPatience,
+) {
+  set_time_limit(120s)
+  game = Game.with_patience(seed, difficulty, extra) else {
+    expect extra < 0
+    return
+  }
+
+  restored = game.counter.queue.map(now => Delegate { ..now, patience: now.patience - 20 * extra })
+  expect game.extra_patience == extra and game.counter == Counter.new(game.counter.queue)
+  expect Game { ..game, extra_patience: 0, counter: Counter.new(restored) }
+    == Game.new(seed, difficulty)
+}
+
+test "with more patience, any summit can still be won at 5 seconds a coat" (seed: u32) {
+  set_time_limit(120s)
+  extra = each(1, 25)
+  check_win_without_calling(Game.with_patience(seed, :ordinary, extra) else panic("it's refused"))
+  check_win_by_calling(Game.with_patience(seed, :hard, extra) else panic("it's refused"))
+}
+
+// Returns the hook of each coat that these moves hand over, in order.
+fn coats_served(game: Game, moves: [search.Move]) -> List<Hook> {
+  var counter = copy game.counter, hooks = List<Hook>()
+  for move in moves {
+    match move {
+      :serve(place) => {
+        delegate = counter.at(place) else panic("nobody is there")
+        for hook, coat in game.rail.coats {
+          if delegate.ticket.matches(hook, coat) { hooks.push(hook) }
+        }
+
+        _ = counter.send_home(place)
+      }
+      :call(turn) => _ = counter.call(turn)
+      :wait(tick_count) => for _ in 0..tick_count { _ = counter.tick() }
+    }
+  }
+
+  hooks
+}
+
+// Presses the next arrow or Space that it takes to get this coat in hand, if any.
+fn Game.work_toward(edit self, hook: Hook) {
+  destination = (@motor.position + @motor.travel) / motor.steps_per_hook
+  gap = (hook - destination + 18).floor_mod(36) - 18
+  if gap != 0 {
+    @spin(best_push(gap))
+  } else if @motor.is_still() and @rail.carried() is none {
+    @grab()
+  }
+}
+
+// Plays the search's moves on the real rail, with a quarter of a second between the keys for a
+// coat.
+fn check_win_by_heart(take game: Game) {
+  moves = search.find_win(game.counter, game.rail) else panic("no win was found")
+  hooks = coats_served(game, moves)
+  var served = 0, ticks_away = 0, ticks_in_hand = 0
+  for move in moves {
+    match move {
+      :serve(place) => {
+        expect ticks_in_hand >= 5
+        game.serve(place)
+        served += 1
+        ticks_away = 0
+        ticks_in_hand = 0
+      }
+      :call(turn) => game.call(turn)
+      :wait(tick_count) => for _ in 0..tick_count {
+        game.tick()
+        ticks_away += 1
+        if game.rail.carried() is not none { ticks_in_hand += 1 }
+        if ticks_away % 5 == 0 { game.work_toward(hooks[served]) }
+      }
+    }
+  }
+
+  expect game.counter.drafts.count((_, draft) => draft.is_settled()) == 6
+  expect game.counter.departures.count(departure => departure.mood == :content) == 14
+  if game.difficulty == :hard { expect game.counter.out_of_turn.size >= 3 }
+}
+
+test "with less patience, each of summits 0 to 49 is refused, or can be won on the real rail" {
+  set_time_limit(120s)
+  (difficulty, extra) = (each(Difficulty.all), each(-5, -10, -15, -20, -25))
+  games = List
+    .filled_by(50, seed => Game.with_patience(u32(seed), difficulty, extra))
+    .filter_map(game => game)
+  expect if extra >= -10 { games.size == 50 } else { games.size > 0 }
+  for game in games { check_win_by_heart(game) }
+}
+
+test "so is any other summit, with any patience" (
+  seed: u32,
+  difficulty: Difficulty,
+  extra: ExtraPatience,
+) {
+  set_time_limit(120s)
+  if Game.with_patience(seed, difficulty, extra) is some(game) { check_win_by_heart(game) }
 }
