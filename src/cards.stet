@@ -49,7 +49,7 @@ pub fn draw_choice(edit frame: Frame, game: Game) {
     edit frame,
     middle,
     21,
-    "{chosen}    h: switch to {game.difficulty.other().name}",
+    "{chosen}{treaty.patience_note(game.extra_patience)}    h: switch to {game.difficulty.other().name}",
     strong,
   )
 }

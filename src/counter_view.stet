@@ -16,7 +16,7 @@ const queue_spacing = 18
 
 pub const call_keys: [Char; turn_count] = ['a', 's', 'd', 'f']
 
-// A full bar is the most patience that anyone has, so that bars can be compared at a glance.
+// A full bar is the most patience that anyone usually has, so bars can be compared at a glance.
 const bar_width = 14
 const seconds_per_cell = 5
 
@@ -104,7 +104,7 @@ fn draw_delegate(edit frame: Frame, left: Int, delegate: Delegate) {
   frame.put(column, figure_row, delegate.country.title, Style { ..style, bold: true })
   frame.put(column, figure_row + 2, "{seconds_left}s".pad_start(3), Style { color })
   frame.put(column + 4, figure_row + 2, "·".repeat(bar_width), faint)
-  bar = "■".repeat(seconds_left.ceil_div(seconds_per_cell))
+  bar = "■".repeat(min(seconds_left.ceil_div(seconds_per_cell), bar_width))
   frame.put(column + 4, figure_row + 2, bar, Style { color })
   frame.put(left + 4, counter_row, " {delegate.ticket} ", Style { ..strong, reverse: true })
 }

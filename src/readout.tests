@@ -79,6 +79,10 @@ fn check_places(screen: Str, counter: Counter) {
         seconds_left(delegate),
         "{delegate.ticket}",
       ]
+
+      // A cell is 5 seconds, and the last column is the gap before the next place.
+      filled = min(delegate.patience.ceil_div(100), 14)
+      expect cells(screen, 10, left + 11, 15) == "■".repeat(filled) + "·".repeat(14 - filled)
     } else {
       expect shown.all(text => text.is_empty())
     }

@@ -3,7 +3,7 @@ import extra/tui
 import ./clauses { Clause }
 import ./counter { Counter, Departure, Mood, place_count }
 import ./countries { Country }
-import ./dealing { Difficulty }
+import ./dealing { Difficulty, ExtraPatience }
 
 const page_width = 66
 
@@ -42,10 +42,22 @@ pub fn verdict(counter: Counter) -> Str {
   }
 }
 
-pub fn document(counter: Counter, seed: u32, difficulty: Difficulty = :ordinary) -> Text {
+// What follows a summit's number, to say how its patience was changed.
+pub fn patience_note(extra: ExtraPatience) -> Text {
+  if extra == 0 { return "" }
+  ", patience {if extra > 0 { "+" } else { "" }}{extra} s"
+}
+
+pub fn document(
+  counter: Counter,
+  seed: u32,
+  difficulty: Difficulty = :ordinary,
+  extra: ExtraPatience = 0,
+) -> Text {
   summit = if difficulty == :hard { "Hard Summit" } else { "Summit" }
+  name = "{summit} No. {seed}{patience_note(extra)}"
   rule = "=".repeat(page_width)
-  heading = [rule, centered(title(settled_count(counter))), centered("{summit} No. {seed}"), rule]
+  heading = [rule, centered(title(settled_count(counter))), centered(name), rule]
   var parts: List<Text> = [
     heading.join("\n"),
     wrapped(

@@ -1,6 +1,6 @@
 // A Session runs the view with no terminal.
 import ./counter { Place, Turn }
-import ./dealing { Difficulty }
+import ./dealing { Difficulty, ExtraPatience }
 import ./legibility
 import ./readout
 import ./treaty
@@ -13,11 +13,11 @@ const down = "\x1b[B"
 type Player { app: App, session: ui.Session }
 
 fn Player.new(seed: u32, phase: Phase = :playing, difficulty: Difficulty = :ordinary) -> Player {
-  var player = Player {
-    app: App { game: Game.new(seed, difficulty), phase },
-    session: ui.Session.new((80, 24)),
-  }
+  Player.of(Game.new(seed, difficulty), phase)
+}
 
+fn Player.of(take game: Game, phase: Phase) -> Player {
+  var player = Player { app: App { game, phase }, session: ui.Session.new((80, 24)) }
   _ = player.screen()
   player
 }
@@ -287,7 +287,21 @@ test "whatever is pressed, the screen shows the game and nobody's coat goes miss
   actions: List<Action>,
 ) {
   set_time_limit(120s)
-  var player = Player.new(seed, :playing, difficulty)
+  check_actions(Player.new(seed, :playing, difficulty), actions)
+}
+
+test "so it does with any patience" (
+  seed: u32,
+  difficulty: Difficulty,
+  extra: ExtraPatience,
+  actions: List<Action>,
+) {
+  set_time_limit(120s)
+  game = Game.with_patience(seed, difficulty, extra) else return
+  check_actions(Player.of(game, :playing), actions)
+}
+
+fn check_actions(take player: Player, actions: [Action]) {
   for action in actions {
     match action {
       :spin(push) => player.press([left, right, down, up][Int(push)])
@@ -463,7 +477,8 @@ fn Player.serve(edit self, number: Int, place: Place) {
 fn Player.treaty_so_far(edit self) -> Text {
   @press("qq")
   expect @session.has_quit()
-  treaty.document(@app.game.counter, 1815)
+  game = @app.game
+  treaty.document(game.counter, game.seed, game.difficulty, game.extra_patience)
 }
 
 test "two calls pass over the first two twice, and then they stand their ground" {
@@ -590,4 +605,111 @@ test "the screen shows in play whether the summit is hard" {
   difficulty = each(Difficulty.all)
   var player = Player.new(1815, :playing, difficulty)
   expect player.screen().contains("HARD SUMMIT") == (difficulty == :hard)
+}
+
+fn at_opening_card(seed: u32, difficulty: Difficulty, extra: ExtraPatience) -> Player {
+  Player.of(Game.with_patience(seed, difficulty, extra) else panic("it's refused"), :briefing)
+}
+
+// Opens the cloakroom, and returns the name and seconds of each of the first three as they step up.
+fn Player.open(edit self) -> List<Text> {
+  @press("\r")
+  var arrivals = List<Text>()
+  for place in 0..3 {
+    while @app.game.counter.at(place) is none { @wait(ticks.length) }
+    arrivals.push(@at(place))
+  }
+
+  arrivals.map(words => "{words.cut_text(" ◐").0.cut_text(" ◑").0.trim_suffix(" nothing")}")
+}
+
+fn Player.bar(edit self, place: Place) -> Int {
+  readout.cells(@screen(), 10, 13 + 26 * place, 15).count("■")
+}
+
+test "more patience shows on the card, at the counter and in the queue, but no bar grows past full" {
+  var player = at_opening_card(1815, :ordinary, 20)
+  expect player.screen().contains("Chosen: ORDINARY summit 1815, patience +20 s    h: switch")
+  expect player.open() == ["Upper Ulk 90s", "The Dithers 60s", "Drizzlemark 90s"]
+  expect [0, 1, 2].map(place => readout.cells(player.screen(), 11, 7 + 26 * place, 6))
+    == ["No. 18", "No. 01", "No. 05"]
+  expect player.bar(0) == 14 and player.bar(1) == 12
+  expect player.queue() == [
+    "[a] Ennuy 60s ◑ Border",
+    "[s] Outer Moot 70s nothing",
+    "[d] Quibbland 80s ◐ Border",
+    "[f] Grudgistan 65s ◑ Goose",
+  ]
+}
+
+test "with more patience, talks take as long and the first walkout comes later" {
+  (extra, walkout, heading) =
+    each((20, 60, "  Summit No. 1815, patience +20 s\n"), (0, 40, "  Summit No. 1815\n"))
+  var player = at_opening_card(1815, :ordinary, extra), tick_count = 0, clocks_at = 0
+  player.press("\r")
+  while player.app.game.counter.departures.is_empty() {
+    if not player.app.game.counter.is_settled(:clocks) { clocks_at += 1 }
+    player.app.game.tick()
+    tick_count += 1
+  }
+
+  expect clocks_at == 21 + 8 * 20 and tick_count == 11 + walkout * 20
+  expect player.news().starts_with("The Dithers storms off")
+  expect player.treaty_so_far().contains(heading)
+}
+
+test "with more patience, a wrong coat and being passed over still cost 5 seconds" {
+  var player = at_opening_card(1815, :ordinary, 20)
+  _ = player.open()
+  player.wait_for_clocks()
+  expect player.at(0).starts_with("Upper Ulk 81s")
+  player.press(" 1")
+  expect player.at(0).starts_with("Upper Ulk 76s")
+  player.press("d2")
+  player.wait_for_newcomer(1)
+  expect player.at(1) == "Quibbland 80s ◐ Border"
+  expect player.queue()[..2]
+    == ["[a] Ennuy 55s ◑ Border passed ×1", "[s] Outer Moot 65s nothing passed ×1"]
+}
+
+test "less patience shows in a hard summit, and on its treaty" {
+  var player = at_opening_card(1, :hard, -10)
+  expect player.screen().contains("Chosen: HARD summit 1, patience -10 s    h: switch")
+  expect player.open() == ["Lower Ulk 60s", "Outer Moot 35s", "Ennuy 30s"]
+  for turn, words in ["Quibbland 60s", "Upper Ulk 60s", "Costa Bravado 30s", "Vostrania 60s"] {
+    expect player.queue()[turn].contains(words)
+  }
+
+  expect player.treaty_so_far().contains("  Hard Summit No. 1, patience -10 s\n")
+}
+
+test "a patience of 0 shows the same screens as ever" {
+  var player = at_opening_card(1815, :ordinary, 0), usual = Player.new(1815, :briefing)
+  expect player.app.game == usual.app.game
+  for keys in ["", "\r", "d", "p"] {
+    player.tap([keys], 1s)
+    usual.tap([keys], 1s)
+    expect player.frame().runs() == usual.frame().runs()
+      and not player.screen().contains("patience")
+  }
+}
+
+test "the longest number and its patience fit on the opening card" {
+  var player = at_opening_card(4294967295, each(Difficulty.all), 25)
+  line = player.screen().lines()[21]
+  expect line.starts_with("│ ") and line.ends_with(" │") and line.contains("patience +25 s")
+}
+
+test "someone with 5 seconds left in the queue stands their ground, and the news says why" {
+  var player = at_opening_card(10, :ordinary, -20)
+  _ = player.open()
+  expect player.queue()[0].starts_with("[a] Vostrania 10s")
+  player.press("s")
+  player.wait_for_newcomer(2)
+  queue = player.queue()
+  expect queue[0].starts_with("[a] Vostrania 5s") and queue[0].ends_with("passed ×1")
+  expect queue[1..].all(words => not words.starts_with("["))
+  player.press(each("s", "d", "f"))
+  expect player.news() == "Vostrania has too little patience to be passed over."
+  expect player.queue() == queue
 }
