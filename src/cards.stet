@@ -2,7 +2,7 @@
 import extra/tui { Frame, Style }
 import ./counter { Counter }
 import ./game { Game }
-import ./stage { brass, faint, plain, put_box, put_centered, strong }
+import ./stage { bad, brass, faint, plain, put_box, put_centered, strong }
 import ./treaty
 
 const middle = stage.width / 2
@@ -52,6 +52,11 @@ pub fn draw_choice(edit frame: Frame, game: Game) {
     "{chosen}{treaty.patience_note(game.extra_patience)}    h: switch to {game.difficulty.other().name}",
     strong,
   )
+}
+
+pub fn draw_refused_switch(edit frame: Frame, game: Game) {
+  reason = "no way was found to win the {game.difficulty.other().name} one with this patience"
+  put_centered(edit frame, middle, 20, "Can't switch: {reason}.", bad)
 }
 
 pub fn draw_hard_sign(edit frame: Frame) {

@@ -13,7 +13,12 @@ import ./ticks
 
 pub type Phase = briefing | playing | paused | closed
 
-pub data App { game: Game, phase: Phase = :briefing, arrows: Arrows = Arrows.new() }
+pub data App {
+  game: Game,
+  phase: Phase = :briefing,
+  arrows: Arrows = Arrows.new(),
+  is_switch_refused: Bool = false,
+}
 
 // This runs again after every key or timer, so the state changes only inside a handler.
 pub fn show(edit app: App) {
@@ -42,10 +47,7 @@ fn ask_for_room() {
 fn respond(edit app: App) {
   match app.phase {
     :briefing | :paused => {
-      if app.phase is :briefing and ui.is_pressed(:char('h')) {
-        app.game = Game.new(app.game.seed, app.game.difficulty.other())
-      }
-
+      if app.phase is :briefing and ui.is_pressed(:char('h')) { switch_difficulty(edit app) }
       if is_any_pressed([:enter, :char(' '), :char('p'), :escape]) { app.phase = :playing }
       if ui.is_pressed(:char('q')) { ui.quit() }
     }
@@ -58,6 +60,14 @@ fn respond(edit app: App) {
     }
     :closed => if is_any_pressed([:enter, :char('q')]) { ui.quit() }
   }
+}
+
+fn switch_difficulty(edit app: App) {
+  // A refusal can take a moment to work out, so a held key mustn't repeat that.
+  if app.is_switch_refused { return }
+
+  other = Game.with_patience(app.game.seed, app.game.difficulty.other(), app.game.extra_patience)
+  if other is some(game) { app.game = game } else { app.is_switch_refused = true }
 }
 
 fn play(edit game: Game, edit arrows: Arrows) {
@@ -89,6 +99,7 @@ fn picture(app: App) -> Frame {
     :briefing => {
       cards.draw_briefing(edit frame, "Enter: open the cloakroom    q: quit")
       cards.draw_choice(edit frame, app.game)
+      if app.is_switch_refused { cards.draw_refused_switch(edit frame, app.game) }
     }
     :paused => cards.draw_briefing(
       edit frame,

@@ -713,3 +713,29 @@ test "someone with 5 seconds left in the queue stands their ground, and the news
   expect player.news() == "Vostrania has too little patience to be passed over."
   expect player.queue() == queue
 }
+
+test "h keeps the patience" {
+  (keys, chosen, arrivals) = each(
+    ("h", "HARD", "Vostrania 45s, Snubia 55s, Haggleburg 55s"),
+    ("hh", "ORDINARY", "Lower Ulk 25s, Costa Bravado 40s, Vostrania 55s"),
+  )
+  var player = at_opening_card(42, :ordinary, -5)
+  player.press(keys)
+  expect player.screen().contains("Chosen: {chosen} summit 42, patience -5 s")
+  expect player.open().join(", ") == arrivals
+}
+
+test "h doesn't switch to a summit that can't be won with this patience, and the card says so" {
+  (seed, difficulty) = each((u32(2), Difficulty.ordinary), (u32(1), Difficulty.hard))
+  var player = at_opening_card(seed, difficulty, -25)
+  game = copy player.app.game
+  other = Game.new(seed, difficulty.other()).counter.queue
+  expect other.any(delegate => delegate.patience == 30 * 20 and delegate.concession is not none)
+  expect not player.screen().contains("Can't switch")
+  player.press(each("h", "hh"))
+  expect player.app.game == game and legibility.first_flaw(player.frame()) == none
+  expect readout.cells(player.screen(), 20, 1, 78)
+    == "Can't switch: no way was found to win the {difficulty.other().name} one with this patience."
+  player.press("\rp")
+  expect player.screen().contains("Paused") and not player.screen().contains("Can't switch")
+}
