@@ -1,4 +1,4 @@
-// cloakroom [--hard] [--seed N]
+// cloakroom [--hard] [--seed N] [--patience N]
 //
 // Plays one game of Cloakroom Diplomacy on the terminal, and prints the treaty.
 import cli
@@ -6,17 +6,19 @@ import io
 import screen_io { ScreenIo }
 import terminal
 import extra/term_ui as ui
+import ./dealing { Difficulty, ExtraPatience }
 import ./game { Game }
 import ./treaty
 import ./view { App }
 
 // Fetch coats at a failed summit, and keep the right delegates waiting together.
 data Options {
-  seed: u32?,  // play this summit, and not a random one
-  hard: Bool,  // play a summit that can't be won without calling out of turn
+  seed: u32?,                   // play this summit, and not a random one
+  hard: Bool,                   // play a summit that can't be won without calling out of turn
+  patience: ExtraPatience = 0,  // add N seconds to every delegate's patience
 }
 
-Options is cli.Cli { seed as "--seed N" }
+Options is cli.Cli { seed as "--seed N", patience as "--patience N" }
 
 // How long the program has to finish after a signal such as SIGTERM.
 const time_to_stop = 5s
@@ -34,17 +36,42 @@ fn run_on_screen(edit app: App) -> ui.Ending {
   ending
 }
 
+// Draws a number whose ordinary and hard summits can both be won, so that h works too. With the
+// least patience, about one in sixty will do.
+fn random_seed(extra: ExtraPatience) -> u32 {
+  loop {
+    seed = u32(Random.below(100_000))
+    if extra >= 0 { return seed }
+    if Difficulty.all.all(difficulty => Game.with_patience(seed, difficulty, extra) is not none) {
+      return seed
+    }
+  }
+}
+
 fn main() -> u8 {
   options = cli.read<Options>("cloakroom") catch e { return cli.report(e) }
-  seed = options.seed else u32(Random.below(100_000))
-  var app = App { game: Game.new(seed, if options.hard { :hard } else { :ordinary }) }
+  seed = options.seed else random_seed(options.patience)
+  difficulty: Difficulty = if options.hard { :hard } else { :ordinary }
+  game = Game.with_patience(seed, difficulty, options.patience) else {
+    summit: LogLine = if options.hard { "hard summit {seed}" } else { "summit {seed}" }
+    return cli.report(
+      cli.invalid(
+        "cloakroom",
+        "no way was found to win {summit} in full with --patience {options.patience}",
+      )
+    )
+  }
+
+  var app = App { game }
   ending = run_on_screen(edit app) catch e {
     return io.report(1, "cloakroom: can't use the terminal: {e}")
   }
 
   if ending is :interrupted { return 130 }  // as a shell reports Ctrl-C
   if app.phase is not :briefing {
-    Console.print(treaty.document(app.game.counter, seed, app.game.difficulty))
+    Console.print(
+      treaty.document(app.game.counter, seed, app.game.difficulty, app.game.extra_patience)
+    )
   }
 
   0

@@ -44,7 +44,7 @@ test "--hard deals a hard summit, and so does h on the opening card" {
     ("--seed 1815", "\rphq", false),
     ("--hard --seed 1815", "h\rqq", false),
   )
-  Env.arguments = options.words().map(word => "{word}")
+  choose(options)
   Stdin.after(1s, keys)
   expect main() == 0
   game = Game.new(1815, if is_hard { :hard } else { :ordinary })
@@ -65,7 +65,7 @@ test "--hard by itself deals a random hard summit, whose number deals it again" 
 
 fn printed_number() -> u32 {
   rest = Stdout.out.cut_bytes("Summit No. ").1 else panic("the treaty has no number")
-  u32(rest.cut('\n').0.trim().to_int() else panic("that isn't a number"))
+  u32(rest.cut('\n').0.cut(',').0.trim().to_int() else panic("that isn't a number"))
 }
 
 test "the number on a random summit's treaty deals that summit again" {
@@ -91,6 +91,53 @@ test "an evening that runs to its end prints its treaty, after Enter" {
 test "a seed that's out of range is refused" {
   Env.arguments = ["--seed", each("-1", "4294967296", "goose")]
   expect main() == 2
+}
+
+fn choose(options: Str) { Env.arguments = options.words().map(word => "{word}") }
+
+test "the treaty's heading has the patience, unless that's 0" {
+  run_as_written()
+  (options, keys, heading) = each(
+    ("--seed 1815 --patience 20", "", "Summit No. 1815, patience +20 s"),
+    ("--seed 1815 --patience +25", "", "Summit No. 1815, patience +25 s"),
+    ("--seed 2 --patience -25", "", "Summit No. 2, patience -25 s"),
+    ("--hard --seed 1 --patience -10", "", "Hard Summit No. 1, patience -10 s"),
+    ("--seed 42 --patience -5", "h", "Hard Summit No. 42, patience -5 s"),
+    ("--seed 42 --patience -5", "hh", "Summit No. 42, patience -5 s"),
+    ("--seed 2 --patience -25", "h", "Summit No. 2, patience -25 s"),
+    ("--seed 1815 --patience 0", "", "Summit No. 1815"),
+  )
+  choose(options)
+  Stdin.after(1s, "{keys}\rqq")
+  expect main() == 0 and Stdout.out.contains("  {heading}\n")
+}
+
+test "a random summit takes any patience, with or without h, and its heading deals it again" {
+  set_time_limit(120s)
+  run_as_written()
+  (extra, is_hard, presses_h) = (each(-25, -15, 25), each(false, true), each(false, true))
+  choose("--patience {extra} {if is_hard { "--hard" } else { "" }}")
+  Stdin.after(1s, if presses_h { "h\rqq" } else { "\rqq" })
+  expect main() == 0
+  (number, difficulty) =
+    (printed_number(), if is_hard != presses_h { Difficulty.hard } else { Difficulty.ordinary })
+  game = Game.with_patience(number, difficulty, extra) else panic("it's refused")
+  expect Stdout.out.ends_with("{treaty.document(game.counter, number, difficulty, extra)}\n")
+}
+
+test "a patience that can't be used is refused in one line, with no game" {
+  (options, reason) = each(
+    ("--patience 26", "must be -25 to 25"),
+    ("--patience -26", "must be -25 to 25"),
+    ("--patience 1.5", "has to be an integer"),
+    ("--patience lots", "has to be an integer"),
+    ("--patience", "needs a value"),
+    ("--seed 1815 --patience -25", "no way was found to win summit 1815"),
+    ("--hard --seed 2 --patience -25", "no way was found to win hard summit 2"),
+  )
+  choose(options)
+  expect main() == 2 and Stdout.out.is_empty() and Log.lines.size == 1
+  expect Log.lines[0].contains("--patience") and Log.lines[0].contains(reason)
 }
 
 test "Ctrl-C isn't a success" {

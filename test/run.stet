@@ -1,7 +1,6 @@
 // Types into the built program, PROGRAM, on a terminal of its own, and checks what it draws.
 import exec
 import net
-import settings
 import tasks
 import extra/tui
 
@@ -22,11 +21,15 @@ fn call_out_of_turn(terminal: net.Conn, edit screen: tui.Pane) {
 }
 
 fn main() {
-  for is_hard in [false, true] { play(is_hard) }
+  program = Env.get("PROGRAM") else panic("PROGRAM isn't set")
+  for is_hard in [false, true] { play("{program}", is_hard) }
+
+  // The least patience takes the longest to find a random summit for.
+  play("{program} --patience -25", is_hard: false, note: ", patience -25 s")
+  play("{program} --patience 25", is_hard: true, note: ", patience +25 s")
 }
 
-fn play(is_hard: Bool) {
-  program = settings.program("PROGRAM") else panic("PROGRAM isn't set")
+fn play(command: exec.Command, is_hard: Bool, note: Str = "") {
   options = exec.Start {
     input: :terminal,
     output: :terminal,
@@ -35,7 +38,7 @@ fn play(is_hard: Bool) {
     input_permit: exec.any_input(),
   }
 
-  :started(child) = exec.start(program, options) else panic("it didn't start")
+  :started(child) = exec.start(command, options) else panic("it didn't start")
   terminal = Exec.stream(child, :input) else panic("it has no terminal")
   var screen = tui.Pane.new(80, 24, 0)
   wait_for(terminal, edit screen, "open the cloakroom")
@@ -44,6 +47,7 @@ fn play(is_hard: Bool) {
     wait_for(terminal, edit screen, "HARD summit")
   }
 
+  wait_for(terminal, edit screen, "{note}    h: switch")
   terminal.add("\r".bytes)
   wait_for(terminal, edit screen, " 01 ")
   if is_hard { call_out_of_turn(terminal, edit screen) }
