@@ -181,6 +181,15 @@ pub fn Counter.new(take queue: List<Delegate>) -> Counter {
   }
 }
 
+// The same opening, with this many ticks added to the patience of everyone in the queue.
+pub fn Counter.with_extra_patience(self, tick_count: Int) -> Counter {
+  proved require @is_unopened()
+  claim result.is_more_patient_than(self, tick_count)
+
+  queue = @queue.map(delegate => Delegate { ..delegate, patience: delegate.patience + tick_count })
+  Counter { ..self, queue }
+}
+
 pub fn Counter.at(self, place: Place) -> Delegate? {
   if @places[place] is :taken(delegate) { delegate } else { none }
 }

@@ -204,6 +204,17 @@ pub spec fn Counter.is_unopened(self) -> Bool {
     and every place: Place { @places[place] is :vacant(_) }
 }
 
+// Everyone in the queue has this many more ticks of patience, and nothing else is different.
+pub spec fn Counter.is_more_patient_than(self, dealt: Counter, tick_count: Int) -> Bool {
+  identical(self, Counter { ..dealt, queue: @queue })
+    and @queue.size == dealt.queue.size
+    and every turn in 0..@queue.size {
+      (was, now) = (dealt.queue[turn], @queue[turn])
+      now.patience == was.patience + tick_count
+        and Delegate { ..now, patience: was.patience } == was
+    }
+}
+
 // How many times a country is in the queue, at the counter or among those who have left.
 pub spec fn Counter.appearances(self, country: Country) -> Int {
   @queue.count(delegate => delegate.country == country)

@@ -3,7 +3,7 @@ part game_rules
 
 import random
 import ./coats { Hook }
-import ./counter { Counter, Delegate, Event, Place, Turn }
+import ./counter { Counter, Event, Place, Turn }
 import ./countries { Country }
 import ./dealing { Difficulty, ExtraPatience }
 import ./jams
@@ -98,15 +98,35 @@ pub fn Game.new(seed: u32, difficulty: Difficulty = :ordinary) -> Game {
 
 // The same evening with more patience or less, unless no way is found to win that in full.
 pub fn Game.with_patience(seed: u32, difficulty: Difficulty, extra: ExtraPatience) -> Game? {
-  dealt = Game.new(seed, difficulty)
-  counter = Counter.new(dealt.counter.queue.map(delegate => Delegate {
-    ..delegate,
-    patience: delegate.patience + extra * ticks.per_second,
-  }))
+  claim if result is some(game) {
+    differs_only_in_patience(Game.new(seed, difficulty), game, extra)
+  }
 
-  can_be_won = rehearsal.succeeds_with(counter, dealing.ticks_to_react(difficulty))
-    or search.find_win(counter, dealt.rail) is not none
-  if can_be_won { Game { ..dealt, extra_patience: extra, counter } } else { none }
+  claim if result is some(game) {
+    game.seed == seed and game.difficulty == difficulty and game.extra_patience == extra
+  }
+
+  claim if result is some(game) { game.counter.is_unopened() and has_been_won(game) }
+  claim if extra == 0 { result is not none }
+
+  changed = Game.new(seed, difficulty).with_extra_patience(extra)
+  if changed.can_be_won() { changed } else { none }
+}
+
+fn Game.with_extra_patience(self, extra: ExtraPatience) -> Game {
+  proved require @counter.is_unopened()
+  claim differs_only_in_patience(self, result, extra)
+
+  counter = @counter.with_extra_patience(extra * ticks.per_second)
+  Game { ..self, extra_patience: extra, counter }
+}
+
+// The rehearsal is the quicker, and is enough unless patience has been taken away.
+fn Game.can_be_won(self) -> Bool {
+  claim result == has_been_won(self)
+
+  rehearsal.succeeds_with(@counter, dealing.ticks_to_react(@difficulty))
+    or search.find_win(@counter, @rail) is not none
 }
 
 pub fn Game.spin(edit self, push: Push, is_held: Bool = false) {

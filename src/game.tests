@@ -1,7 +1,7 @@
 import codec
 import sha256
 import ./clauses { Clause }
-import ./counter { Departure }
+import ./counter { Delegate, Departure }
 import ./rehearsal
 
 fn Game.run(edit self, tick_count: Int) {

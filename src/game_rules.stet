@@ -11,6 +11,23 @@ spec fn Game.has_coat_for(self, place: Place) -> Bool {
     and delegate.ticket.matches(hook, @rail.coats[hook])
 }
 
+spec fn differs_only_in_patience(dealt: Game, game: Game, seconds: Int) -> Bool {
+  game.counter.is_more_patient_than(dealt.counter, seconds * ticks.per_second)
+    and identical(game.rail, dealt.rail)
+    and game.motor == dealt.motor
+    and game.news == dealt.news
+}
+
+// One of the two imaginary attendants has played this evening through, and won it in full.
+spec fn has_been_won(game: Game) -> Bool {
+  rehearsal.succeeds_with(
+    game.counter,
+    if game.difficulty == :hard { ticks.per_second / 2 } else { 0 },
+  )
+    or (search.find_win(game.counter, game.rail) is some(moves)
+      and search.is_won_by(game.counter, game.rail, moves))
+}
+
 // However it's played, a hard summit is never won in full with fewer than three out of turn.
 pub proof fn hard_win_takes_three_calls(game: Game) {
   require game.difficulty == :hard
