@@ -6,6 +6,7 @@ A game for the terminal. Fetch coats from a revolving rail at a failed summit, a
     tmp/main                # a random summit
     tmp/main --seed 1815    # the summit with this number, which is printed on its treaty
     tmp/main --hard         # a summit that needs calls out of turn, with or without --seed
+    tmp/main --patience 20  # every delegate waits 20 seconds longer, or less if it's negative
 
 It needs a terminal of at least 80 by 24 that shows Unicode. Whatever the terminal's colors, it fills the window with light text on a dark background of its own, unless `NO_COLOR` is set. The terminal gets its colors back at the end, and the treaty is plain text.
 
@@ -33,12 +34,17 @@ Fourteen delegates queue for three places at the counter. Between them they hold
 Serve everyone at once and nothing gets settled. It pays to fetch a coat during a negotiation, and hold it until the handshake.
 
 ### Calling out of turn
-The delegate you call takes the next place to be filled. Until then the call is free: a later one replaces it, and `a` cancels it. As they step up, everyone who was ahead of them is passed over, and loses 5 seconds of patience. Someone who has been passed over twice stands their ground, and nobody behind them can be called. The treaty lists those who stepped up out of turn.
+The delegate you call takes the next place to be filled. Until then the call is free: a later one replaces it, and `a` cancels it. As they step up, everyone who was ahead of them is passed over, and loses 5 seconds of patience. Someone who has been passed over twice, or who has only 5 seconds or fewer, stands their ground, and nobody behind them can be called. The treaty lists those who stepped up out of turn.
 
 The queue shows a key, such as `[d]`, by each delegate who can be called. It marks the one who is `CALLED`, and those who have been `passed ×1` or `passed ×2`.
 
 ### Hard summits
 Three halves without their partners jam the counter, since nobody can leave without losing a clause. An ordinary summit never comes to that if you call nobody. In a hard one the halves are further apart, and it takes at least three calls to win in full.
+
+### More patience, or less
+`--patience N` adds N seconds to the patience that every delegate is dealt. N is a whole number from -25 to 25, and it works with or without `--seed` and `--hard`. A number deals the same coats, queue, tickets and halves with any patience, so you can practice a summit and then play it for real. Talks and penalties don't change, and a bar is full at 70 seconds or more. The opening card and the treaty give the change, as in "Summit No. 1815, patience +20 s".
+
+You're never dealt a summit that can't be won in full, and too little patience can make one impossible. If the game finds no way to win the number that you asked for, it says so and exits with status 2, and `h` won't switch to such a summit. That almost never happens down to -10. It happens to about one ordinary summit in five at -20, and two hard ones in five, and to seven in eight of either kind at -25. Without `--seed`, the game picks a number that can be won both ways, which can take up to a second or so. With less patience, a win may take calls, quick fetching and exact timing, even in an ordinary summit.
 
 ## What's proved
 The proofs are about the game's state, and stop short of the keys, the clock and the screen. They count time in ticks, which are 20 to a second, and don't rule out a crash.
@@ -60,12 +66,16 @@ The proofs are about the game's state, and stop short of the keys, the clock and
 - A vacant place goes to the called delegate, or else the first in the queue, within a second and a tick. While the clock runs, the cloakroom is sure to empty, whatever you do.
 
 **Calling**
-- A call changes nothing at the counter or on the rail but who is called. It's made exactly when somebody is at that position, and nobody ahead has been passed over twice. Otherwise any earlier call stands. A refusal names the first delegate in the way, though passing that on to the news is only tested.
+- A call changes nothing at the counter or on the rail but who is called. It's made exactly when somebody is at that position, and nobody ahead has been passed over twice or is down to 5 seconds or fewer. Otherwise any earlier call stands. A refusal names the first delegate in the way, though passing that on to the news is only tested.
 - Nobody steps up out of turn unless you called them. That uses up the call, and if several places are ready, they take the leftmost.
 - Everyone who was ahead of them loses exactly 5 seconds, and keeps their ticket and what they hold. The rest of the queue keeps its order, and nothing else costs patience there.
 - Nobody is passed over more than twice, or runs out of patience in the queue.
 - The record of those called out of turn has exactly those who stepped up ahead of somebody, in order. Printing it is only tested.
 - A hard summit is never won in full with fewer than three out of turn, however it's played.
+
+**More patience, or less**
+- A summit with its patience changed starts exactly as that number's usual one does, except that every delegate has exactly that many seconds more or fewer. With 0, it's never refused.
+- The game keeps the number, the difficulty and the change of patience that it was dealt with, all evening. Printing them in the treaty's heading is only tested.
 
 **The treaty**
 - An evening starts with everybody in the queue, nobody called, and no clause discussed.
@@ -80,9 +90,11 @@ The proofs are about the game's state, and stop short of the keys, the clock and
 ## What's checked at run time
 Every summit can be won in full. Before one is dealt, an imaginary attendant who takes 5 seconds a coat has to settle all six clauses and get everyone home. In an ordinary summit, that attendant can hand a coat over at the very moment of a handshake. In a hard one, they need half a second to react. It's proved that no summit is dealt without passing that check. That the check is right, that some summit soon passes it, and that the real rail is quick enough are only tested. So is that the attendant needs no calls in an ordinary summit, and makes none in a hard one until the first three have stepped up. The tests play hard summits 0 to 999, and others at random.
 
+The check is made again once the patience has been changed. If that attendant no longer wins, the game searches for a win by one who knows the summit by heart. They have perfect timing, may call at any moment, and take a second for a coat, and a tenth more for each hook. The moves that it finds are played through before they're believed. It's proved that no summit is offered unless one of the two has won it. That the real rail allows those moves, and that more patience is never refused, are only tested. The search doesn't try every timing, and gives up after 100,000 positions, so it can refuse a summit that could be won. Once in a while it even refuses one that it accepts with less patience.
+
 ## What's only tested
 - The keys and their timing, passing each one on to the game, the clock's rate, and pausing.
-- That `--hard` and `h` choose the hard summit.
+- That `--hard` and `h` choose the hard summit, that `--patience` is read and `h` keeps it, and how a refusal is reported.
 - All that's on the screen, including the news and the colors, and putting the terminal back.
 - The treaty's text: the words and names in each article, their order, its title, heading and tally, and that its verdict is true of the evening.
 - That small talk takes 5 seconds, that a wrong coat costs 5, and that an arrow is worth one hook or five.
