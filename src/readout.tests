@@ -44,7 +44,8 @@ fn check_queue(screen: Str, counter: Counter) {
   var expected = List<Text>(), is_blocked = false
   for turn, delegate in counter.queue.first_items(4) {
     var words = if is_blocked { "" } else { "[{"asdf"[turn..turn + 1]}] " }
-    words.add("{delegate.country.title} {seconds_left(delegate)} {holding(counter, delegate)}")
+    seconds = seconds_left(delegate).pad_end(3)
+    words.add("{delegate.country.title} {seconds} {holding(counter, delegate)}")
     if turn > 0 and counter.called == turn { words.add(" CALLED") }
     if delegate.times_passed > 0 { words.add(" passed ×{delegate.times_passed}") }
     if delegate.times_passed == 2 or delegate.patience <= 5 * 20 { is_blocked = true }

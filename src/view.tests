@@ -739,3 +739,10 @@ test "h doesn't switch to a summit that can't be won with this patience, and the
   player.press("\rp")
   expect player.screen().contains("Paused") and not player.screen().contains("Can't switch")
 }
+
+test "what a delegate holds stays in its column when their seconds are a single digit" {
+  var player = at_opening_card(4293917745, :ordinary, -21)
+  player.tap(["\r", " "], 150ms)
+  expect player.queue()[1] == "[s] Costa Bravado 9s  ◑ Navy"
+  readout.check(player.screen(), player.app.game)
+}
