@@ -52,7 +52,8 @@ The proofs are about the game's state, and stop short of the keys, the clock and
 **Talks**
 - A clause advances only while the holders of its two halves are side by side and patient. Then it advances on every tick, it's settled after 8 seconds, and it never goes back.
 - A clause binds the two countries that held its halves as it was settled, each to the half that it held. After that it never changes.
-- Small talk goes on exactly when NOTES.md says. A concession passes only between neighbors, and only when the same two have finished a whole small talk. Then each gets what the other held.
+- Neighbors make small talk exactly when no clause is being discussed, one of them holds a half, and they haven't swapped yet. If both pairs could, it's the pair that has talked for longer, or else the left one.
+- A half passes only between neighbors, and only when the same two have finished a whole small talk. Then each gets what the other held.
 - No half is ever made up or copied. One goes missing only if its clause is settled, which uses up both, or somebody leaves with it. A clause counts as lost exactly when it's unsettled and a half is missing.
 - Offering a coat doesn't advance or disturb the talks of those who stay.
 
@@ -66,15 +67,16 @@ The proofs are about the game's state, and stop short of the keys, the clock and
 - A vacant place goes to the called delegate, or else the first in the queue, within a second and a tick. While the clock runs, the cloakroom is sure to empty, whatever you do.
 
 **Calling**
-- A call changes nothing at the counter or on the rail but who is called. It's made exactly when somebody is at that position, and nobody ahead has been passed over twice or is down to 5 seconds or fewer. Otherwise any earlier call stands. A refusal names the first delegate in the way, though passing that on to the news is only tested.
+- A call changes who is called, and nothing else at the counter or on the rail.
+- It's accepted exactly when somebody is at that position, and nobody ahead has been passed over twice or is down to 5 seconds or fewer. Otherwise any earlier call stands. A refusal names the first delegate in the way, though passing that on to the news is only tested.
 - Nobody steps up out of turn unless you called them. That uses up the call, and if several places are ready, they take the leftmost.
 - Everyone who was ahead of them loses exactly 5 seconds, and keeps their ticket and what they hold. The rest of the queue keeps its order, and nothing else costs patience there.
 - Nobody is passed over more than twice, or runs out of patience in the queue.
 - The record of those called out of turn has exactly those who stepped up ahead of somebody, in order. Printing it is only tested.
-- A hard summit is never won in full with fewer than three out of turn, however it's played.
+- A hard summit is never won in full with fewer than three delegates called out of turn, however it's played.
 
 **More patience, or less**
-- A summit with its patience changed starts exactly as that number's usual one does, except that every delegate has exactly that many seconds more or fewer. With 0, it's never refused.
+- A change of patience gives every delegate exactly that many seconds more or fewer, and the summit otherwise starts as it usually does. With no change, a summit is never refused.
 - The game keeps the number, the difficulty and the change of patience that it was dealt with, all evening. Printing them in the treaty's heading is only tested.
 
 **The treaty**
@@ -88,9 +90,14 @@ The proofs are about the game's state, and stop short of the keys, the clock and
 - Space stops the rail on the hook that was at the pointer.
 
 ## What's checked at run time
-Every summit can be won in full. Before one is dealt, an imaginary attendant who takes 5 seconds a coat has to settle all six clauses and get everyone home. In an ordinary summit, that attendant can hand a coat over at the very moment of a handshake. In a hard one, they need half a second to react. It's proved that no summit is dealt without passing that check. That the check is right, that some summit soon passes it, and that the real rail is quick enough are only tested. So is that the attendant needs no calls in an ordinary summit, and makes none in a hard one until the first three have stepped up. The tests play hard summits 0 to 999, and others at random.
+Every summit that you're offered can be won in full. That's checked at each deal, by having an imaginary attendant settle all six clauses and get everyone home.
 
-The check is made again once the patience has been changed. If that attendant no longer wins, the game searches for a win by one who knows the summit by heart. They have perfect timing, may call at any moment, and take a second for a coat, and a tenth more for each hook. The moves that it finds are played through before they're believed. It's proved that no summit is offered unless one of the two has won it. That the real rail allows those moves, and that more patience is never refused, are only tested. The search doesn't try every timing, and gives up after 100,000 positions, so it can refuse a summit that could be won. Once in a while it even refuses one that it accepts with less patience.
+- The first attendant takes 5 seconds a coat, and has to win every summit with its usual patience. In an ordinary summit, they make no calls, and can hand a coat over at the very moment of a handshake. In a hard one, they need half a second to react, and make no calls until the first three have stepped up.
+- If the first can't win with the patience that you chose, the game searches for a win by a second, who knows the summit by heart. They take a second for a coat, and a tenth more for each hook. They have perfect timing, and may even call in the first twentieth of a second.
+
+It's proved only that no summit is dealt unless one of those two checks has passed. That the checks are right, that the attendants play as described, and that the real rail is quick enough for them are only tested. So is that dealing is quick, and that more patience is never refused. The tests play hard summits 0 to 999, and others at random.
+
+A refusal doesn't mean that a summit can't be won. The search doesn't try every timing, and gives up after 100,000 positions. Once in a while it even refuses a summit that it accepts with less patience.
 
 ## What's only tested
 - The keys and their timing, passing each one on to the game, the clock's rate, and pausing.
