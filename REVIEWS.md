@@ -18,3 +18,21 @@ README.md or NOTES.md allows each of these, but a player could mind.
 - `h` twice, and `h` toward a refused summit. Drawing a random number took 1.5 seconds at worst, in 120 starts from -22 to -25.
 - Odd values, such as `-0`, `1e1`, `20s`, 23 digits, a newline, bytes that aren't text, and the option given twice. Each was accepted, or refused in one line.
 - Piped input, piped output, and the game piped into itself. Each is refused with a reason.
+
+## 2027-01-09, a second look
+No bug was found. This review looked at the terminal, the keyboard, earlier versions and the treaty's text, which the one above mostly didn't.
+
+### For the owner to decide
+1. **Every repeat of a held digit is another wrong coat.** In `--seed 1815`, take coat 01 and hold `1`. At 30 repeats a second, Upper Ulk goes from 69 seconds to storming off in half a second, and Herring is lost. Each offer does cost 5 seconds, as README.md says, but only the arrows allow for a held key. Should a held digit count once?
+2. **With Caps Lock on, the letter keys do nothing, and nothing says why.** `F` calls nobody, `Q` doesn't quit, and `P` leaves the clock running. The arrows and digits still work, so a player could lose a summit before noticing.
+3. **Refusals begin at a milder patience than the review above saw.** `--hard --seed 21321 --patience -6` is refused, and hard summits 12563, 66963 and 86642 are at -9. That's 4 of 10,000 hard summits, so README.md's "almost never" holds. This adds to open question 1 in NOTES.md.
+
+### What was tried
+- 24 games in the built program, 22 of them to the end, by a script that reads only the screen, fetches by the ticket and makes stray calls. They were ordinary and hard, from -8 to +25. Each treaty agreed with the screen on who signed, stormed off and was called out of turn, and on whom each clause binds. A clause whose holder is served within a tick of its bubble appearing is "never discussed", which is fair.
+- The same number in four earlier versions. 4,000 ordinary summits are dealt the same in all of them, and 200 hard ones in the version that added those.
+- Ordinary summits 0 to 99,999, and a tenth of the hard ones, at -9, -5, -1 and +25. Only those in point 3 were refused. The first attendant, slowed to 8 seconds a coat and half a second to react, wins about 2% of them as dealt and 60% at +25, so the option helps as the ticket hoped.
+- The ticket's cases 3, 4 and 5 on a real terminal, and `--patience +20` as the treaty writes it.
+- Ctrl-C, SIGINT, SIGTERM, SIGHUP and SIGQUIT, on the opening card, in play, in a pause and in a small window. Each puts the terminal back, and closing the terminal ends the game. SIGUSR1 and SIGALRM kill it without putting the terminal back, which I didn't count against rule 11, since a player has no reason to send them.
+- Under a shell: starting in the background, and Ctrl-Z followed by `bg`, `fg`, `kill` or a resize. No patience is lost while it's stopped.
+- Windows from 1 by 1 to 1,000 by 300, where the clock keeps its rate, and a terminal that takes no output for 20 seconds. Eight settings of `TERM`, and `NO_COLOR`.
+- Pasting, the mouse, function and control keys, and both encodings of an arrow. An arrow whose bytes arrive 0.08 seconds apart is read as Esc, and pauses the game. Holding `p` flickers the game with its clock stopped, but the rail stops too.
