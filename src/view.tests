@@ -1,5 +1,5 @@
 // A Session runs the view with no terminal.
-import ./counter { Place, Turn }
+import ./counter { Departure, Place, Turn }
 import ./dealing { Difficulty, ExtraPatience }
 import ./legibility
 import ./readout
@@ -745,4 +745,46 @@ test "what a delegate holds stays in its column when their seconds are a single 
   player.tap(["\r", " "], 150ms)
   expect player.queue()[1] == "[s] Costa Bravado 9s  ◑ Navy"
   readout.check(player.screen(), player.app.game)
+}
+
+// Returns the ticks of patience that each of the three at the counter has left.
+fn Player.patience(self) -> List<Int> {
+  [0, 1, 2].map(place => @app.game.counter.at(place)?.patience else panic("nobody is there"))
+}
+
+// Taps the keys, and returns the seconds that this cost at each place, beyond the time that it
+// took.
+fn Player.cost_of(edit self, keys: [Str], gap: Duration = 0s) -> List<F64> {
+  before = @patience()
+  @tap(keys, gap)
+  after = @patience()
+  tick_count = (gap * keys.size).ms() / 50
+  [0, 1, 2].map(place => F64(before[place] - after[place] - tick_count) / 20.0)
+}
+
+test "a held digit is one wrong coat, and offering that coat again is free" {
+  var player = summit_1815()
+  player.press(" ")
+  expect player.cost_of(List.filled(80, "1"), 25ms) == [5.0, 0.0, 0.0]
+  expect player.at(0).starts_with("Upper Ulk") and player.screen().contains("In hand: No. 01")
+  expect not player.app.game.counter.is_lost(:herring)
+
+  player.wait(10s)
+  expect not player.news().contains("not my coat")
+  expect player.cost_of(["1"]) == [0.0, 0.0, 0.0]
+  expect player.news() == `"That is not my coat," says Upper Ulk, icily.`
+
+  expect player.cost_of(["3"]) == [0.0, 0.0, 5.0]
+  expect player.cost_of(["p", "p", "1", "3", "1"]) == [0.0, 0.0, 0.0]
+  player.press("2")
+  expect player.app.game.counter.departures == [Departure { country: :the_dithers, mood: :content }]
+}
+
+test "hanging a coat back, or taking another, starts afresh" {
+  var player = summit_1815()
+  expect player.cost_of([" ", "1"]) == [5.0, 0.0, 0.0]
+  expect player.cost_of([" ", " ", "1"]) == [5.0, 0.0, 0.0]
+  player.spin_to(2)
+  expect player.cost_of([" ", "1", "1"]) == [5.0, 0.0, 0.0]
+  expect player.screen().contains("In hand: No. 02")
 }
