@@ -333,3 +333,42 @@ test "so is any other summit, with any patience" (
   set_time_limit(120s)
   if Game.with_patience(seed, difficulty, extra) is some(game) { check_win_by_heart(game) }
 }
+
+type Step = grab | spin(Push) | offer(Place) | offer_to_all | call(Turn) | idle(seconds: u8)
+
+// `paid` has those who have already been offered the coat that's in hand.
+fn Game.check_offer(edit self, place: Place, edit paid: Set<Country>) {
+  before = copy self
+  @serve(place)
+  was = before.counter.at(place) else return
+  hook = before.rail.carried() else return
+  if was.ticket.matches(hook, @rail.coats[hook]) { return }
+
+  cost = if paid.has(was.country) { 0 } else { 5 * 20 }
+  paid.add(was.country)
+  expect (@counter.at(place)?.patience else 0) == max(was.patience - cost, 0)
+  if cost == 0 { expect @counter == before.counter }
+  if was.patience > cost { expect @news == :offended(was.country) }
+}
+
+test "while a coat stays in hand, it costs each delegate 5 seconds once, whatever else happens" (
+  seed: u32,
+  steps: List<Step>,
+) {
+  var game = Game.new(seed), paid = Set<Country>()
+  game.run(21)
+  game.grab()
+  for step in steps {
+    in_hand = game.rail.carried()
+    match step {
+      :grab => game.grab()
+      :spin(push) => game.spin(push)
+      :offer(place) => game.check_offer(place, edit paid)
+      :offer_to_all => for place in 0..3 { game.check_offer(place, edit paid) }
+      :call(turn) => game.call(turn)
+      :idle(seconds) => game.run(Int(seconds) % 40 * 20)
+    }
+
+    if game.rail.carried() != in_hand { paid = Set() }
+  }
+}
