@@ -21,6 +21,7 @@
 14. Every hard summit can be won in full, but never with fewer than three called out of turn.
 15. `--patience` changes every delegate's patience by the same amount, and nothing else about the summit.
 16. The treaty's heading tells me all that I need to play the same summit again.
+17. While a coat stays in my hand, it costs each delegate 5 seconds once at most.
 
 ## Other rules
 - A delegate holds at most one concession. Neighbors with no clause to settle make small talk, and swap what they hold when it finishes.
@@ -47,7 +48,7 @@
 - A bar has a cell for every 5 seconds or part of that, and is full at 14 cells.
 - The first four tickets in the queue as it's dealt are never smudged. The agenda is in that queue's order too, and calls don't change it.
 - Space stops the rail. Taking a second coat sends the first back to its own hook.
-- A wrong coat stays in hand. Serving with empty hands, or at an empty place, costs nothing.
+- A wrong coat stays in hand, and the news says that it isn't theirs even when the offer is free. Serving with empty hands, or at an empty place, costs nothing.
 - Only a different arrow, or a gap of 0.15 seconds or more, ends a run of arrows. Other keys don't. The gap is real time, so time in a pause counts.
 - A key that repeats at 0.15 seconds or slower isn't limited. Every repeat counts as a tap, so the rail may run on after I let go.
 - The game's red, yellow and green are fixed shades, and not the theme's. A terminal with only 16 colors shows the nearest of its own, on its black, even where that's dark, and gets no shades of its own.

@@ -28,7 +28,7 @@ Fourteen delegates queue for three places at the counter. Between them they hold
 
 - Neighbors who hold the two halves of a clause settle it in 8 seconds. If either half leaves the building first, the clause is lost.
 - Other neighbors make small talk for 5 seconds, and then swap what they hold. That's how a tired delegate passes a half to a fresher one, and how a half ends up with the person you were about to serve.
-- A delegate whose patience runs out storms off, and doesn't sign. Offering the wrong coat costs 5 seconds of it.
+- A delegate whose patience runs out storms off, and doesn't sign. Offering the wrong coat costs 5 seconds of it, but each delegate pays only once while that coat stays in your hand. Hanging it back, or taking another, starts afresh.
 - A smudged ticket, such as `No. 2? plum cape`, gives only the first digit and the coat's looks.
 
 Serve everyone at once and nothing gets settled. It pays to fetch a coat during a negotiation, and hold it until the handshake.
@@ -64,6 +64,7 @@ The proofs are about the game's state, and stop short of the keys, the clock and
 
 **Waiting**
 - Each tick takes one tick of patience from everyone at the counter. Waiting, or a wrong coat, makes a delegate leave only when it uses up all of their patience. Empty hands, arrows and Space cost nothing.
+- While a coat stays in your hand, each delegate pays for the first time that it's wrongly offered to them, and never again. Space starts afresh, and never leaves the same coat in your hand.
 - A vacant place goes to the called delegate, or else the first in the queue, within a second and a tick. While the clock runs, the cloakroom is sure to empty, whatever you do.
 
 **Calling**

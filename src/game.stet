@@ -20,6 +20,8 @@ pub type Game {
   pub readonly rail: Rail,
   pub readonly motor: Motor,
   pub readonly counter: Counter,
+  // Those who have been wrongly offered a coat since the last grab, which is the one in hand.
+  pub readonly offended: List<Country> = [],
   // The last thing that happened.
   pub readonly news: Event? = none,
 }
@@ -68,6 +70,9 @@ pub type Game {
   claim every method except [serve, call, tick] { identical(@counter, old @counter) }
   claim every method { @counter.max_ticks_left() <= (old @counter).max_ticks_left() }
 
+  // Nothing but a grab makes anyone pay for a wrong coat again, and only an offer lets them off.
+  claim every method except [grab, serve] { @offended == old @offended }
+
   // Only the player's own grab takes a coat off its hook.
   claim every method except [grab] {
     every hook: Hook {
@@ -83,7 +88,7 @@ pub fn Game.new(seed: u32, difficulty: Difficulty = :ordinary) -> Game {
     result.counter,
     if difficulty == :hard { ticks.per_second / 2 } else { 0 },
   )
-  claim result.counter.is_unopened()
+  claim result.counter.is_unopened() and result.offended.is_empty()
   claim result.seed == seed and result.difficulty == difficulty
 
   var rng = random.new(seed)
@@ -146,8 +151,13 @@ pub fn Game.grab(edit self) {
   claim @motor.hook() == (old @motor).hook() and @motor.destination() == @motor.hook()
   claim @motor.travel.abs() * 2 < motor.steps_per_hook
 
+  // Everyone starts afresh, and never with the same coat still in hand.
+  claim @offended.is_empty()
+  claim @rail.carried() is none or @rail.carried() != (old @rail).carried()
+
   @motor.brake()
   @rail.reach_for(@motor.hook())
+  @offended.clear()
 }
 
 // Offers the coat in hand to the delegate at this place.
@@ -161,25 +171,35 @@ pub fn Game.serve(edit self, place: Place) {
     @rail.whereabouts == (old @rail).whereabouts
   }
 
-  // The one who's offered a coat is the only one affected, and empty hands affect nobody.
+  // The one who's offered a coat is the only one affected. Empty hands affect nobody, and nor does
+  // a wrong coat that they've been offered already.
   claim identical(
     @counter,
     if (old self).has_coat_for(place) {
       after_service(old @counter, place)
-    } else if (old @rail).carried() is not none {
+    } else if (old self).newly_offended_at(place) is not none {
       after_offense(old @counter, place)
     } else {
       old @counter
     },
   )
   claim @motor == old @motor
+  claim @offended
+    == if (old self).newly_offended_at(place) is some(country) {
+      old @offended + [country]
+    } else {
+      old @offended
+    }
 
   delegate = @counter.at(place) else return
   if @rail.carried() is none { return }
 
   if @rail.hand_over(delegate.ticket) {
     @news = @counter.send_home(place)
+  } else if @offended.has(delegate.country) {
+    @news = :offended(delegate.country)
   } else {
+    @offended.push(delegate.country)
     @news = @counter.offend(place) else :offended(delegate.country)
   }
 }

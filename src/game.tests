@@ -372,3 +372,17 @@ test "while a coat stays in hand, it costs each delegate 5 seconds once, whateve
     if game.rail.carried() != in_hand { paid = Set() }
   }
 }
+
+test "a newcomer pays for their own first offer, and a second is free even with seconds left" {
+  var game = Game.new(1815), paid = Set<Country>()
+  game.run(21)
+  game.grab()
+  game.check_offer(0, edit paid)
+  while game.counter.at(0) is some(delegate) and delegate.patience > 1 { game.tick() }
+  game.check_offer(0, edit paid)
+  expect game.counter.at(0)?.country == :upper_ulk
+
+  game.run(22)
+  for _ in 0..2 { game.check_offer(0, edit paid) }
+  expect paid.size == 2
+}

@@ -11,10 +11,18 @@ spec fn Game.has_coat_for(self, place: Place) -> Bool {
     and delegate.ticket.matches(hook, @rail.coats[hook])
 }
 
+// Who is at this place, if the coat in hand isn't theirs and they haven't been offered it yet.
+spec fn Game.newly_offended_at(self, place: Place) -> Country? {
+  delegate = try @counter.at(place)
+  is_wrong = @rail.carried() is not none and not @has_coat_for(place)
+  if is_wrong and not @offended.has(delegate.country) { delegate.country } else { none }
+}
+
 spec fn differs_only_in_patience(dealt: Game, game: Game, seconds: Int) -> Bool {
   game.counter.is_more_patient_than(dealt.counter, seconds * ticks.per_second)
     and identical(game.rail, dealt.rail)
     and game.motor == dealt.motor
+    and game.offended == dealt.offended
     and game.news == dealt.news
 }
 

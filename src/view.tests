@@ -397,9 +397,9 @@ test "the news says when a delegate who's served takes a half home" {
 test "the news says when a wrong coat is the last straw" {
   var player = Player.new(1)
   player.wait(2s)
-  player.press(" 1111111")
+  player.press(" 1 ".repeat(7))
   expect player.news() == `"That is not my coat," says Outer Moot, icily.`
-  player.press("1")
+  player.press(" 1")
   expect player.news() == "Outer Moot storms off with half of the Apology clause. It is lost!"
 }
 
