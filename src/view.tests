@@ -413,9 +413,9 @@ test "a second of the player's time costs a second of patience, whatever is bein
 
 test "q quits from a window that's too small, as it says" {
   var player = Player.new(1, each(Phase.all))
-  player.session.resize((40, 10))
+  player.session.resize(each((40, 10), (60, 20)))
   expect player.screen().contains("Enlarge") and not player.session.has_quit()
-  player.press("q")
+  player.press(each("q", "Q"))
   expect player.session.has_quit()
 }
 
@@ -787,4 +787,29 @@ test "hanging a coat back, or taking another, starts afresh" {
   player.spin_to(2)
   expect player.cost_of([" ", "1", "1"]) == [5.0, 0.0, 0.0]
   expect player.screen().contains("In hand: No. 02")
+}
+
+test "capitals switch the summit, call, cancel, pause and quit" {
+  var player = Player.new(1815, :briefing)
+  player.press("H")
+  expect player.screen().contains("Chosen: HARD summit 1815")
+  player.press("H")
+  expect player.screen().contains("Chosen: ORDINARY summit 1815")
+
+  _ = player.open()
+  player.press("F")
+  expect player.queue()[3] == "[f] Grudgistan 45s ◑ Goose CALLED"
+  player.press("A")
+  expect player.called().is_empty()
+
+  before = player.patience()
+  player.tap(["P"], 1s)
+  expect player.patience() == before
+  player.tap(["P"], 1s)
+  expect player.patience() == before.map(tick_count => tick_count - 20)
+
+  player.press("Q")
+  expect player.screen().contains("Paused") and not player.session.has_quit()
+  player.press("Q")
+  expect player.session.has_quit()
 }
