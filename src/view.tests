@@ -813,3 +813,24 @@ test "capitals switch the summit, call, cancel, pause and quit" {
   player.press("Q")
   expect player.session.has_quit()
 }
+
+test "every capital does what its small letter does, on every screen" {
+  set_time_limit(120s)
+  (phase, size) = (each(Phase.all), each((80, 24), (60, 20)))
+  for letter in "abcdefghijklmnopqrstuvwxyz".chars {
+    // A call is standing, so that there's one to cancel.
+    var game = Game.new(1815)
+    game.call(1)
+    var small = Player.of(game, phase), capital = Player.of(game, phase)
+    small.session.resize(size)
+    capital.session.resize(size)
+    small.press("{letter}")
+    capital.press("{letter}".upper_ascii())
+    expect (letter, capital.outcome()) == (letter, small.outcome())
+    expect capital.app.game == small.app.game and capital.screen() == small.screen()
+  }
+}
+
+fn Player.outcome(self) -> (Phase, Difficulty, Turn, Bool) {
+  (@app.phase, @app.game.difficulty, @app.game.counter.called, @session.has_quit())
+}
