@@ -22,6 +22,7 @@
 15. `--patience` changes every delegate's patience by the same amount, and nothing else about the summit.
 16. The treaty's heading tells me all that I need to play the same summit again.
 17. While a coat stays in my hand, it costs each delegate 5 seconds once at most.
+18. Caps Lock never changes what a key does.
 
 ## Other rules
 - A delegate holds at most one concession. Neighbors with no clause to settle make small talk, and swap what they hold when it finishes.

@@ -22,6 +22,8 @@ It needs a terminal of at least 80 by 24 that shows Unicode. Whatever the termin
 | p | Pause, and show the rules |
 | q, then q again | Close early, and print the treaty so far |
 
+A capital does the same as its small letter, so Caps Lock makes no difference.
+
 Every tap of an arrow moves the rail by its full amount, however far it still has to go, unless you stop it with Space. There's one limit, since fast tapping can look like a held key. A press is taken for a held key if it's the fourth or later in an unbroken run of the same arrow, each less than 0.15 seconds after the one before. A different arrow starts a new run. Such a press is dropped if the rail still has three of that arrow's moves to make, so the rail stops soon after you let go. If your keyboard repeats more slowly than that, every repeat counts as a tap, and the rail may run on until you press Space.
 
 Fourteen delegates queue for three places at the counter. Between them they hold both halves, ◐ and ◑, of six clauses.
@@ -101,7 +103,7 @@ It's proved only that no summit is dealt unless one of those two checks has pass
 A refusal doesn't mean that a summit can't be won. The search doesn't try every timing, and gives up after 100,000 positions. Once in a while it even refuses a summit that it accepts with less patience.
 
 ## What's only tested
-- The keys and their timing, passing each one on to the game, the clock's rate, and pausing.
+- The keys, in capitals too, and their timing, passing each one on to the game, the clock's rate, and pausing.
 - That `--hard` and `h` choose the hard summit, that `--patience` is read and `h` keeps it, and how a refusal is reported.
 - All that's on the screen, including the news and the colors, and putting the terminal back.
 - The treaty's text: the words and names in each article, their order, its title, heading and tally, and that its verdict is true of the evening.

@@ -41,15 +41,15 @@ fn ask_for_room() {
   ui.text(
     "The cloakroom needs {stage.width} columns and {stage.height} rows. Enlarge the window, or press q to quit."
   )
-  if ui.is_pressed(:char('q')) { ui.quit() }
+  if is_pressed(:char('q')) { ui.quit() }
 }
 
 fn respond(edit app: App) {
   match app.phase {
     :briefing | :paused => {
-      if app.phase is :briefing and ui.is_pressed(:char('h')) { switch_difficulty(edit app) }
+      if app.phase is :briefing and is_pressed(:char('h')) { switch_difficulty(edit app) }
       if is_any_pressed([:enter, :char(' '), :char('p'), :escape]) { app.phase = :playing }
-      if ui.is_pressed(:char('q')) { ui.quit() }
+      if is_pressed(:char('q')) { ui.quit() }
     }
     :playing => {
       play(edit app.game, edit app.arrows)
@@ -72,17 +72,17 @@ fn switch_difficulty(edit app: App) {
 
 fn play(edit game: Game, edit arrows: Arrows) {
   if ui.every("tick", ticks.length) { game.tick() }
-  if ui.is_pressed(:left) { spin(edit game, edit arrows, :nudge_back) }
-  if ui.is_pressed(:right) { spin(edit game, edit arrows, :nudge_on) }
-  if ui.is_pressed(:down) { spin(edit game, edit arrows, :shove_back) }
-  if ui.is_pressed(:up) { spin(edit game, edit arrows, :shove_on) }
-  if ui.is_pressed(:char(' ')) { game.grab() }
+  if is_pressed(:left) { spin(edit game, edit arrows, :nudge_back) }
+  if is_pressed(:right) { spin(edit game, edit arrows, :nudge_on) }
+  if is_pressed(:down) { spin(edit game, edit arrows, :shove_back) }
+  if is_pressed(:up) { spin(edit game, edit arrows, :shove_on) }
+  if is_pressed(:char(' ')) { game.grab() }
   for place, digit in ['1', '2', '3'] {
-    if ui.is_pressed(:char(digit)) { game.serve(place) }
+    if is_pressed(:char(digit)) { game.serve(place) }
   }
 
   for turn, letter in counter_view.call_keys {
-    if ui.is_pressed(:char(letter)) { game.call(turn) }
+    if is_pressed(:char(letter)) { game.call(turn) }
   }
 }
 
@@ -91,7 +91,12 @@ fn spin(edit game: Game, edit arrows: Arrows, push: Push) {
   game.spin(push, is_held)
 }
 
-fn is_any_pressed(keys: [tui.Key]) -> Bool { keys.any(key => ui.is_pressed(key)) }
+// Use this and not `ui.is_pressed`, so that Caps Lock never changes what a key does.
+fn is_pressed(key: tui.Key) -> Bool {
+  ui.is_pressed(key) or (key is :char(letter) and ui.is_pressed(:char(letter.upper_ascii())))
+}
+
+fn is_any_pressed(keys: [tui.Key]) -> Bool { keys.any(key => is_pressed(key)) }
 
 fn picture(app: App) -> Frame {
   var frame = Frame.new((stage.width, stage.height))
