@@ -102,6 +102,7 @@ test "the treaty's heading has the patience, unless that's 0" {
     ("--seed 1815 --patience +25", "", "Summit No. 1815, patience +25 s"),
     ("--seed 2 --patience -25", "", "Summit No. 2, patience -25 s"),
     ("--hard --seed 1 --patience -10", "", "Hard Summit No. 1, patience -10 s"),
+    ("--hard --seed 71 --patience -11", "", "Hard Summit No. 71, patience -11 s"),
     ("--seed 42 --patience -5", "h", "Hard Summit No. 42, patience -5 s"),
     ("--seed 42 --patience -5", "hh", "Summit No. 42, patience -5 s"),
     ("--seed 2 --patience -25", "h", "Summit No. 2, patience -25 s"),
@@ -138,6 +139,14 @@ test "a patience that can't be used is refused in one line, with no game" {
   choose(options)
   expect main() == 2 and Stdout.out.is_empty() and Log.lines.size == 1
   expect Log.lines[0].contains("--patience") and Log.lines[0].contains(reason)
+}
+
+test "a summit that needs a call in the first half second is refused" {
+  run_as_written()
+  choose("--hard --seed 71 --patience -12")
+  Stdin.after(1s, "q")
+  expect main() == 2 and Stdout.out.is_empty() and Log.lines.size == 1
+  expect Log.lines[0].contains("no way was found to win hard summit 71")
 }
 
 test "Ctrl-C isn't a success" {
