@@ -286,11 +286,11 @@ fn Game.work_toward(edit self, hook: Hook) {
 }
 
 // Plays the search's moves on the real rail, with a quarter of a second between the keys for a
-// coat.
+// coat. A call in the first half second is missed.
 fn check_win_by_heart(take game: Game) {
   moves = search.find_win(game.counter, game.rail) else panic("no win was found")
   hooks = coats_served(game, moves)
-  var served = 0, ticks_away = 0, ticks_in_hand = 0
+  var served = 0, ticks_open = 0, ticks_away = 0, ticks_in_hand = 0
   for move in moves {
     match move {
       :serve(place) => {
@@ -300,9 +300,10 @@ fn check_win_by_heart(take game: Game) {
         ticks_away = 0
         ticks_in_hand = 0
       }
-      :call(turn) => game.call(turn)
+      :call(turn) => if ticks_open >= 10 { game.call(turn) }
       :wait(tick_count) => for _ in 0..tick_count {
         game.tick()
+        ticks_open += 1
         ticks_away += 1
         if game.rail.carried() is not none { ticks_in_hand += 1 }
         if ticks_away % 5 == 0 { game.work_toward(hooks[served]) }

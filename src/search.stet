@@ -27,8 +27,17 @@ pub fn find_win(opening: Counter, rail: Rail) -> List<Move>? {
   search.moves
 }
 
+spec fn ticks_taken(moves: [Move]) -> Int {
+  moves.sum(move => if move is :wait(tick_count) { tick_count } else { 0 })
+}
+
 // Plays the moves through, and allows no coat to be handed over before it could have been fetched.
 pub fn is_won_by(opening: Counter, rail: Rail, moves: [Move]) -> Bool {
+  // A win never asks for a call before the player has had half a second to see the queue.
+  claim every i in 0..moves.size {
+    if result and moves[i] is :call(_) { ticks_taken(moves[..i]) >= ticks.per_second / 2 }
+  }
+
   var play = Play { counter: opening }
   moves.all(move => play.make(move, rail)) and play.counter.is_triumph()
 }
