@@ -10,7 +10,7 @@
 3. Every ticket matches exactly one coat, and nobody leaves in someone else's.
 4. A coat stays on its hook until I take it.
 5. Nobody storms off while they have patience left, and nobody waits for ever.
-6. I'm never dealt a summit that can't be won in full.
+6. I'm never dealt a summit that can't be won in full with no call in the first half second.
 7. The treaty says what really happened at my counter.
 8. Every tap of an arrow moves the rail by its full amount, unless I stop the rail or it's taken for a held key, by the rule in README.md.
 9. A held arrow never winds the rail up, if it repeats quickly enough to be taken for a held key.
@@ -41,7 +41,7 @@
 - An ordinary summit is dealt with no more than two clauses ever waiting for a half that's further back in the queue. A hard one has no such limit, but has the same fourteen delegates, six clauses and range of patience.
 - With its usual patience or more, an ordinary summit can be won with no calls by an attendant who takes 5 seconds a coat and reacts at once. It needn't be winnable with slower reflexes.
 - With its usual patience or more, a hard summit can be won by one who takes 5 seconds a coat, needs half a second to react, and calls nobody until the first three have stepped up.
-- With less patience, a summit of either kind may need calls, quicker fetching and exact timing. It's refused only if no way to win it in full is found.
+- With less patience, a summit of either kind may need calls, quicker fetching and exact timing. It's refused only if no way to win it in full is found. A call exactly half a second after opening counts, though it may have to come within a twentieth of a second of that.
 - Without `--seed`, no patience from -25 to 25 is refused. The number is drawn from those whose ordinary and hard summits can both be won with it, so `h` works too.
 - Each summit number deals the same ordinary summit, and the same hard one, in every version of the game, with no wait that I'd notice.
 - `h` switches between those two on the opening card, and does nothing later. A hard summit says so in play, and its treaty is headed "Hard Summit No. N".

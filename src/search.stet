@@ -11,10 +11,13 @@ import ./ticks
 // Nearly every win is found far sooner. Ruling one out can take much longer than anyone would wait.
 const max_positions = 100_000
 
+// Nobody could read the queue and call any sooner after the cloakroom opens.
+const ticks_before_calls = ticks.per_second / 2
+
 pub type Move = serve(Place) | call(Turn) | wait(tick_count: Size)
 
 // An evening in progress. The attendant set off from `hook` for the next coat `ticks_away` ago.
-type Play { counter: Counter, hook: Hook = 0, ticks_away: Size = 0 }
+type Play { counter: Counter, ticks_open: Size = 0, hook: Hook = 0, ticks_away: Size = 0 }
 
 // Returns moves that settle every clause and send everybody home in their coat. None means that no
 // such moves were found, and not that there can't be any.
@@ -39,7 +42,13 @@ pub fn is_won_by(opening: Counter, rail: Rail, moves: [Move]) -> Bool {
   }
 
   var play = Play { counter: opening }
-  moves.all(move => play.make(move, rail)) and play.counter.is_triumph()
+  for done, move in moves {
+    invariant play.ticks_open == ticks_taken(moves[..done])
+
+    if not play.make(move, rail) { return false }
+  }
+
+  play.counter.is_triumph()
 }
 
 // Returns whether the move was possible.
@@ -52,15 +61,18 @@ fn Play.make(edit self, move: Move, rail: Rail) -> Bool {
       @hook = hook_for(delegate.ticket, rail)
       @ticks_away = 0
     }
-    :call(turn) => return @counter.call(turn) is none
+    :call(turn) => return @can_call() and @counter.call(turn) is none
     :wait(tick_count) => for _ in 0..tick_count { _ = @tick() }
   }
 
   true
 }
 
+fn Play.can_call(self) -> Bool { @ticks_open >= ticks_before_calls }
+
 // Returns whether anything came of it.
 fn Play.tick(edit self) -> Bool {
+  @ticks_open += 1
   @ticks_away += 1
   not @counter.tick().is_empty()
 }
@@ -138,6 +150,7 @@ fn Search.wins_from(edit self, take play: Play) -> Bool {
   }
 
   if not is_stepping_up(play.counter) { return @wins_by_waiting(play, ticks_to_next_coat) }
+  if not play.can_call() { return @wins_after(play, [:wait(1)]) }
   for turn in 0..min(turn_count, play.counter.queue.size) {
     if jams.would_jam(play.counter.queue, turn) { continue }
     if @wins_after(play, [:call(turn), :wait(1)]) { return true }

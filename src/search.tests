@@ -48,3 +48,10 @@ test "moves don't win if they're too quick, too slow or unfinished, or lose a cl
   holder = Counter.new(game.counter.queue.filter(delegate => delegate.concession is not none)[..1])
   expect not is_won_by(holder, game.rail, [:wait(100), :serve(0)])
 }
+
+test "moves don't win if they make a call in the first half second" {
+  (opening, rail) = (alone(0, 100), Game.new(1).rail)
+  tick_count = each(0, 1, 9, 10)
+  moves: [Move] = [:wait(tick_count), :call(0), :wait(20), :serve(0)]
+  expect is_won_by(opening, rail, moves) == (tick_count == 10)
+}

@@ -834,3 +834,11 @@ test "every capital does what its small letter does, on every screen" {
 fn Player.outcome(self) -> (Phase, Difficulty, Turn, Bool) {
   (@app.phase, @app.game.difficulty, @app.game.counter.called, @session.has_quit())
 }
+
+test "a call can be made at once, and one after half a second is in time for the second place" {
+  (delay, place) = each((0ms, 0), (500ms, 1), (549ms, 1))
+  var player = Player.new(1815, :briefing)
+  player.tap(["\r"], delay)
+  player.tap(["f"], 1100ms)
+  expect player.at(place).starts_with(if place == 0 { "Ennuy" } else { "Outer Moot" })
+}
