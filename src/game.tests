@@ -387,3 +387,12 @@ test "a newcomer pays for their own first offer, and a second is free even with 
   for _ in 0..2 { game.check_offer(0, edit paid) }
   expect paid.size == 2
 }
+
+test "a summit that the search gives up on is dealt, if it's dealt with less patience" {
+  set_time_limit(120s)
+  (seed, least) = each((u32(123), -24), (u32(2346), -19))
+  refused = List
+    .filled_by(51, n => n - 25)
+    .filter(extra => Game.with_patience(seed, :ordinary, extra) is none)
+  expect refused == List.filled_by(least + 25, n => n - 25)
+}

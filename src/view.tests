@@ -842,3 +842,17 @@ test "a call can be made at once, and one after half a second is in time for the
   player.tap(["f"], 1100ms)
   expect player.at(place).starts_with(if place == 0 { "Ennuy" } else { "Outer Moot" })
 }
+
+test "a summit that's won only by the moves for less patience has the patience that was chosen" {
+  set_time_limit(120s)
+  var player = at_opening_card(123, :ordinary, -22)
+  expect player.open() == ["The Dithers 48s", "San Tedio 48s", "Haggleburg 18s"]
+}
+
+test "h switches to such a summit too" {
+  set_time_limit(120s)
+  var player = at_opening_card(2346, :hard, -17)
+  player.press("h")
+  expect player.screen().contains("Chosen: ORDINARY summit 2346, patience -17 s")
+  expect player.open() == ["Vostrania 53s", "Drizzlemark 28s", "Snubia 28s"]
+}
