@@ -36,6 +36,19 @@ spec fn has_been_won(game: Game) -> Bool {
       and search.is_won_by(game.counter, game.rail, moves))
 }
 
+// A summit that's dealt with some patience is dealt with any more.
+pub proof fn more_patience_is_never_refused(
+  seed: u32,
+  difficulty: Difficulty,
+  less: ExtraPatience,
+  more: ExtraPatience,
+) {
+  require less <= more
+  claim if Game.with_patience(seed, difficulty, less) is not none {
+    Game.with_patience(seed, difficulty, more) is not none
+  }
+}
+
 // However it's played, a hard summit is never won in full with fewer than three out of turn.
 pub proof fn hard_win_takes_three_calls(game: Game) {
   require game.difficulty == :hard
