@@ -23,6 +23,7 @@
 16. The treaty's heading tells me all that I need to play the same summit again.
 17. While a coat stays in my hand, it costs each delegate 5 seconds once at most.
 18. Caps Lock never changes what a key does.
+19. A summit that's dealt with some patience is dealt with any more.
 
 ## Other rules
 - A delegate holds at most one concession. Neighbors with no clause to settle make small talk, and swap what they hold when it finishes.
@@ -41,7 +42,7 @@
 - An ordinary summit is dealt with no more than two clauses ever waiting for a half that's further back in the queue. A hard one has no such limit, but has the same fourteen delegates, six clauses and range of patience.
 - With its usual patience or more, an ordinary summit can be won with no calls by an attendant who takes 5 seconds a coat and reacts at once. It needn't be winnable with slower reflexes.
 - With its usual patience or more, a hard summit can be won by one who takes 5 seconds a coat, needs half a second to react, and calls nobody until the first three have stepped up.
-- With less patience, a summit of either kind may need calls, quicker fetching and exact timing. It's refused only if no way to win it in full is found. A call exactly half a second after opening counts, though it may have to come within a twentieth of a second of that.
+- With less patience, a summit of either kind may need calls, quicker fetching and exact timing. It's refused only if no way to win it in full is found, with that patience or any less. A call exactly half a second after opening counts, though it may have to come within a twentieth of a second of that.
 - Without `--seed`, no patience from -25 to 25 is refused. The number is drawn from those whose ordinary and hard summits can both be won with it, so `h` works too.
 - Each summit number deals the same ordinary summit, and the same hard one, in every version of the game, with no wait that I'd notice.
 - `h` switches between those two on the opening card, and does nothing later. A hard summit says so in play, and its treaty is headed "Hard Summit No. N".

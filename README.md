@@ -46,7 +46,7 @@ Three halves without their partners jam the counter, since nobody can leave with
 ### More patience, or less
 `--patience N` adds N seconds to the patience that every delegate is dealt. N is a whole number from -25 to 25, and it works with or without `--seed` and `--hard`. A number deals the same coats, queue, tickets and halves with any patience, so you can practice a summit and then play it for real. Talks and penalties don't change, and a bar is full at 70 seconds or more. The opening card and the treaty give the change, as in "Summit No. 1815, patience +20 s".
 
-You're never dealt a summit that can't be won in full, and too little patience can make one impossible. A win counts only if it makes no call in the first half second after the cloakroom opens, though you may call that early. If the game finds no way to win the number that you asked for, it says so and exits with status 2, and `h` won't switch to such a summit. That almost never happens down to -10. It happens to about one ordinary summit in five at -20, and two hard ones in five, and to seven in eight of either kind at -25. Without `--seed`, the game picks a number that can be won both ways, which can take up to a second or so. With less patience, a win may take calls, quick fetching and exact timing, even in an ordinary summit.
+You're never dealt a summit that can't be won in full, and too little patience can make one impossible. A win counts only if it makes no call in the first half second after the cloakroom opens, though you may call that early. If the game finds no way to win the number that you asked for, it says so and exits with status 2, and `h` won't switch to such a summit. That almost never happens down to -10. It happens to about one ordinary summit in four at -20, and two hard ones in five, and to seven in eight of either kind at -25. A summit that's dealt with some patience is dealt with any more. Without `--seed`, the game picks a number that can be won both ways, which can take up to a second or so. With less patience, a win may take calls, quick fetching and exact timing, even in an ordinary summit.
 
 ## What's proved
 The proofs are about the game's state, and stop short of the keys, the clock and the screen. They count time in ticks, which are 20 to a second, and don't rule out a crash.
@@ -80,6 +80,7 @@ The proofs are about the game's state, and stop short of the keys, the clock and
 
 **More patience, or less**
 - A change of patience gives every delegate exactly that many seconds more or fewer, and the summit otherwise starts as it usually does. With no change, a summit is never refused.
+- A summit that's dealt with some patience is never refused with more.
 - The game keeps the number, the difficulty and the change of patience that it was dealt with, all evening. Printing them in the treaty's heading is only tested.
 
 **The treaty**
@@ -97,10 +98,11 @@ Every summit that you're offered can be won in full. That's checked at each deal
 
 - The first attendant takes 5 seconds a coat, and has to win every summit with its usual patience. In an ordinary summit, they make no calls, and can hand a coat over at the very moment of a handshake. In a hard one, they need half a second to react, and make no calls until the first three have stepped up.
 - If the first can't win with the patience that you chose, the game searches for a win by a second, who knows the summit by heart. They take a second for a coat, and a tenth more for each hook. They have perfect timing, but make no call in the first half second.
+- If that search finds nothing, the game tries each smaller patience, down to -25. A win that's found there is played through again with the patience that you chose, and the game would stop with an error if it didn't win.
 
-It's proved only that no summit is dealt unless one of those two checks has passed. That the checks are right, that the attendants play as described, and that the real rail is quick enough for them are only tested. So is that dealing is quick, and that more patience is never refused. The tests play hard summits 0 to 999, and others at random.
+It's proved only that no summit is dealt unless one of those attendants has passed the check with that very patience, and that the second's check allows no call in the first half second. That the checks are otherwise right, that the attendants play as described, and that the real rail is quick enough for them are only tested. So is that dealing is quick, and that a win always carries over to more patience. The tests play hard summits 0 to 999, and others at random.
 
-A refusal doesn't mean that a summit can't be won. The search doesn't try every timing, and gives up after 100,000 positions. Once in a while it even refuses a summit that it accepts with less patience.
+A refusal doesn't mean that a summit can't be won. The search doesn't try every timing, and gives up after 100,000 positions.
 
 ## What's only tested
 - The keys, in capitals too, and their timing, passing each one on to the game, the clock's rate, and pausing.

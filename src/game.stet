@@ -1,11 +1,12 @@
 // One evening in the cloakroom. This module knows nothing about the screen or the clock.
 part game_rules
 
+import parallel
 import random
 import ./coats { Hook }
 import ./counter { Counter, Event, Place, Turn }
 import ./countries { Country }
-import ./dealing { Difficulty, ExtraPatience }
+import ./dealing { Difficulty, ExtraPatience, min_extra_patience }
 import ./jams
 import ./motor { Motor, Push }
 import ./rail { Rail, Ticket }
@@ -111,11 +112,29 @@ pub fn Game.with_patience(seed: u32, difficulty: Difficulty, extra: ExtraPatienc
     game.seed == seed and game.difficulty == difficulty and game.extra_patience == extra
   }
 
-  claim if result is some(game) { game.counter.is_unopened() and has_been_won(game) }
+  claim if result is some(game) { game.counter.is_unopened() and has_a_win(game) }
   claim if extra == 0 { result is not none }
+  claim (result is not none)
+    == any tried in min_extra_patience..=extra { is_win_found(seed, difficulty, tried) }
 
-  changed = Game.new(seed, difficulty).with_extra_patience(extra)
-  if changed.can_be_won() { changed } else { none }
+  dealt = Game.new(seed, difficulty)
+  changed = dealt.with_extra_patience(extra)
+  if changed.can_be_won() { return changed }
+
+  // More patience gives the search more to try, so it may give up on a summit that it wins with
+  // less. Those moves win here too. A refusal needs every one of these tries, so they run at once.
+  is_found = parallel.filled_by(
+    extra - min_extra_patience,
+    step => is_win_found(seed, difficulty, min_extra_patience + step),
+  )
+  hurried = dealt.with_extra_patience(min_extra_patience + try is_found.find(true))
+  if not changed.is_won_like(hurried) { panic("more patience has spoiled a win") }
+  changed
+}
+
+// Whether a win is found by trying just this patience. If so, the summit is sure to be dealt.
+pub fn is_win_found(seed: u32, difficulty: Difficulty, extra: ExtraPatience) -> Bool {
+  Game.new(seed, difficulty).with_extra_patience(extra).can_be_won()
 }
 
 fn Game.with_extra_patience(self, extra: ExtraPatience) -> Game {
@@ -132,6 +151,12 @@ fn Game.can_be_won(self) -> Bool {
 
   rehearsal.succeeds_with(@counter, dealing.ticks_to_react(@difficulty))
     or search.find_win(@counter, @rail) is not none
+}
+
+// Whether the search's win of the other evening wins this one.
+fn Game.is_won_like(self, other: Game) -> Bool {
+  search.find_win(other.counter, other.rail) is some(moves)
+    and search.is_won_by(@counter, @rail, moves)
 }
 
 pub fn Game.spin(edit self, push: Push, is_held: Bool = false) {

@@ -285,10 +285,22 @@ fn Game.work_toward(edit self, hook: Hook) {
   }
 }
 
+// Returns the search's moves for this evening, or else for the nearest with less patience.
+fn winning_moves(game: Game) -> List<search.Move> {
+  dealt = Game.new(game.seed, game.difficulty)
+  for extra in reverse -25..=game.extra_patience {
+    if search.find_win(dealt.with_extra_patience(extra).counter, game.rail) is some(moves) {
+      return moves
+    }
+  }
+
+  panic("no win was found")
+}
+
 // Plays the search's moves on the real rail, with a quarter of a second between the keys for a
 // coat. A call in the first half second is missed.
 fn check_win_by_heart(take game: Game) {
-  moves = search.find_win(game.counter, game.rail) else panic("no win was found")
+  moves = winning_moves(game)
   hooks = coats_served(game, moves)
   var served = 0, ticks_open = 0, ticks_away = 0, ticks_in_hand = 0
   for move in moves {
@@ -395,4 +407,12 @@ test "a summit that the search gives up on is dealt, if it's dealt with less pat
     .filled_by(51, n => n - 25)
     .filter(extra => Game.with_patience(seed, :ordinary, extra) is none)
   expect refused == List.filled_by(least + 25, n => n - 25)
+}
+
+test "such a summit can be won on the real rail, though the win is two seconds further down" {
+  set_time_limit(120s)
+  (seed, difficulty, extra) =
+    each((u32(3217), Difficulty.ordinary, -16), (u32(549), Difficulty.hard, -18))
+  expect not is_win_found(seed, difficulty, extra) and not is_win_found(seed, difficulty, extra - 1)
+  check_win_by_heart(Game.with_patience(seed, difficulty, extra) else panic("it's refused"))
 }

@@ -36,6 +36,12 @@ spec fn has_been_won(game: Game) -> Bool {
       and search.is_won_by(game.counter, game.rail, moves))
 }
 
+// Or the second has won it by other moves, such as those for less patience.
+spec fn has_a_win(game: Game) -> Bool {
+  has_been_won(game)
+    or any moves: List<search.Move> { search.is_won_by(game.counter, game.rail, moves) }
+}
+
 // A summit that's dealt with some patience is dealt with any more.
 pub proof fn more_patience_is_never_refused(
   seed: u32,
@@ -44,8 +50,8 @@ pub proof fn more_patience_is_never_refused(
   more: ExtraPatience,
 ) {
   require less <= more
-  claim if Game.with_patience(seed, difficulty, less) is not none {
-    Game.with_patience(seed, difficulty, more) is not none
+  claim if Game.with_patience(seed, difficulty, more) returns none {
+    Game.with_patience(seed, difficulty, less) is none
   }
 }
 

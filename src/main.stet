@@ -7,7 +7,7 @@ import screen_io { ScreenIo }
 import terminal
 import extra/term_ui as ui
 import ./dealing { Difficulty, ExtraPatience }
-import ./game { Game }
+import ./game { Game, is_win_found }
 import ./treaty
 import ./view { App }
 
@@ -37,14 +37,13 @@ fn run_on_screen(edit app: App) -> ui.Ending {
 }
 
 // Draws a number whose ordinary and hard summits can both be won, so that h works too. With the
-// least patience, about one in sixty will do.
+// least patience, about one in sixty will do, so it passes over any number whose win isn't found
+// at the first try.
 fn random_seed(extra: ExtraPatience) -> u32 {
   loop {
     seed = u32(Random.below(100_000))
     if extra >= 0 { return seed }
-    if Difficulty.all.all(difficulty => Game.with_patience(seed, difficulty, extra) is not none) {
-      return seed
-    }
+    if Difficulty.all.all(difficulty => is_win_found(seed, difficulty, extra)) { return seed }
   }
 }
 
