@@ -17,6 +17,8 @@ pub data App {
   game: Game,
   phase: Phase = :briefing,
   arrows: Arrows = Arrows.new(),
+  // The summit that h last switched away from.
+  set_aside: Game? = none,
   is_switch_refused: Bool = false,
 }
 
@@ -63,11 +65,16 @@ fn respond(edit app: App) {
 }
 
 fn switch_difficulty(edit app: App) {
-  // A refusal can take a moment to work out, so a held key mustn't repeat that.
+  // A deal or a refusal can take a moment to work out, so a held key mustn't repeat either.
   if app.is_switch_refused { return }
 
-  other = Game.with_patience(app.game.seed, app.game.difficulty.other(), app.game.extra_patience)
-  if other is some(game) { app.game = game } else { app.is_switch_refused = true }
+  other = app.set_aside.take()
+    else Game.with_patience(app.game.seed, app.game.difficulty.other(), app.game.extra_patience)
+  if other is some(game) {
+    app.set_aside = replace(edit app.game, game)
+  } else {
+    app.is_switch_refused = true
+  }
 }
 
 fn play(edit game: Game, edit arrows: Arrows) {

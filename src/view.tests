@@ -849,10 +849,10 @@ test "a summit that's won only by the moves for less patience has the patience t
   expect player.open() == ["The Dithers 48s", "San Tedio 48s", "Haggleburg 18s"]
 }
 
-test "h switches to such a summit too" {
+test "h switches to such a summit too, and doesn't search again when it's held" {
   set_time_limit(120s)
   var player = at_opening_card(2346, :hard, -17)
-  player.press("h")
+  player.press("h".repeat(each(1, 501)))
   expect player.screen().contains("Chosen: ORDINARY summit 2346, patience -17 s")
   expect player.open() == ["Vostrania 53s", "Drizzlemark 28s", "Snubia 28s"]
 }
