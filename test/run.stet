@@ -27,6 +27,13 @@ fn main() {
   // The least patience takes the longest to find a random summit for.
   play("{program} --patience -25", is_hard: false, note: ", patience -25 s")
   play("{program} --patience 25", is_hard: true, note: ", patience +25 s")
+
+  // This one is won only by the moves for less patience.
+  play("{program} --seed 123 --patience -22", is_hard: false, note: ", patience -22 s")
+
+  // The slowest refusal that's known, since the search gives up at every patience from -24 to -11.
+  refusal = exec.run("{program} --hard --seed 3633 --patience -11", timeout: 10s)
+  if refusal.status is not :exited(2) { panic("it wasn't refused") }
 }
 
 fn play(command: exec.Command, is_hard: Bool, note: Str = "") {
