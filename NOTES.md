@@ -1,8 +1,7 @@
 # Notes
 
 ## Open questions
-1. Less patience can make a summit impossible, which rules 6 and 14 forbid, and a number can't be dealt afresh. So that number is refused with that patience, and `h` won't switch to it. Would you rather play it anyway, with a warning?
-2. With `--patience -20` or less, a delegate in the queue can be down to 5 seconds or fewer, and can't pay what rule 13 charges. So they stand their ground. Would you rather that they stormed off?
+None.
 
 ## Rules that must always hold
 1. A clause advances only while the two delegates who hold its halves are side by side and still patient.
@@ -15,7 +14,7 @@
 8. Every tap of an arrow moves the rail by its full amount, unless I stop the rail or it's taken for a held key, by the rule in README.md.
 9. A held arrow never winds the rail up, if it repeats quickly enough to be taken for a held key.
 10. What I can read in the game doesn't depend on my terminal's background.
-11. However the game ends, my terminal gets its own colors back.
+11. My terminal gets its own colors back after any ending in the game, Ctrl-C, SIGINT, SIGTERM, SIGHUP and SIGQUIT.
 12. Nobody steps up out of turn unless I called them, and nobody is passed over more than twice.
 13. Being passed over costs exactly 5 seconds, and never changes what anyone holds or their ticket.
 14. Every hard summit can be won in full, but never with fewer than three called out of turn.
@@ -42,7 +41,7 @@
 - An ordinary summit is dealt with no more than two clauses ever waiting for a half that's further back in the queue. A hard one has no such limit, but has the same fourteen delegates, six clauses and range of patience.
 - With its usual patience or more, an ordinary summit can be won with no calls by an attendant who takes 5 seconds a coat and reacts at once. It needn't be winnable with slower reflexes.
 - With its usual patience or more, a hard summit can be won by one who takes 5 seconds a coat, needs half a second to react, and calls nobody until the first three have stepped up.
-- With less patience, a summit of either kind may need calls, quicker fetching and exact timing. It's refused only if no way to win it in full is found, with that patience or any less. A call exactly half a second after opening counts, though it may have to come within a twentieth of a second of that.
+- With less patience, a summit of either kind may need calls, quicker fetching and exact timing. It's refused only if no way to win it in full is found, with that patience or any less, and is never played with a warning instead. A call exactly half a second after opening counts, though it may have to come within a twentieth of a second of that.
 - Without `--seed`, no patience from -25 to 25 is refused. The number is drawn from those whose ordinary and hard summits can both be won with it, so `h` works too.
 - Each summit number deals the same ordinary summit, and the same hard one, in every version of the game, with no wait that I'd notice.
 - `h` switches between those two on the opening card, and does nothing later. A hard summit says so in play, and its treaty is headed "Hard Summit No. N".

@@ -8,7 +8,7 @@ A game for the terminal. Fetch coats from a revolving rail at a failed summit, a
     tmp/main --hard         # a summit that needs calls out of turn, with or without --seed
     tmp/main --patience 20  # every delegate waits 20 seconds longer, or less if it's negative
 
-It needs a terminal of at least 80 by 24 that shows Unicode. Whatever the terminal's colors, it fills the window with light text on a dark background of its own, unless `NO_COLOR` is set. The terminal gets its colors back at the end, and the treaty is plain text.
+It needs a terminal of at least 80 by 24 that shows Unicode. Whatever the terminal's colors, it fills the window with light text on a dark background of its own, unless `NO_COLOR` is set. The treaty is plain text. The terminal gets its colors back after any ending in the game, Ctrl-C, SIGINT, SIGTERM, SIGHUP and SIGQUIT. Other signals may end the game without putting it back.
 
 ## How to play
 | Key | What it does |

@@ -202,7 +202,7 @@ test "however the game ends, the treaty and the prompt are in the terminal's own
   match each(0..4) {
     0 => Stdin.after(2s, "qq")
     1 => Stdin.after(2s, "\x03")
-    2 => Signals.after(2s, each(:term, :hup, :int))
+    2 => Signals.after(2s, each(:term, :hup, :int, :quit))
     else => Stdin.stays_open = false
   }
 
