@@ -64,7 +64,6 @@ proof fn split_clauses_take_places(counter: Counter) {
   } by {
     prove held.count_of(clause)
       == counter.queue.count(delegate => delegate.concession?.clause == clause)
-    prove not counter.is_lost(clause)
     prove not counter.is_settled(clause)
   }
 
