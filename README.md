@@ -26,7 +26,7 @@ A capital does the same as its small letter, so Caps Lock makes no difference.
 
 Every tap of an arrow moves the rail by its full amount, however far it still has to go, unless you stop it with Space. There's one limit, since fast tapping can look like a held key. A press is taken for a held key if it's the fourth or later in an unbroken run of the same arrow, each less than 0.15 seconds after the one before. A different arrow starts a new run. Such a press is dropped if the rail still has three of that arrow's moves to make, so the rail stops soon after you let go. If your keyboard repeats more slowly than that, every repeat counts as a tap, and the rail may run on until you press Space.
 
-Fourteen delegates queue for three places at the counter. Between them they hold both halves, ◐ and ◑, of six clauses.
+Fourteen delegates queue for three places at the counter. Between them they hold both halves, ◐ and ◑, of six clauses, and each has 30 to 70 seconds of patience. That's so in hard summits too.
 
 - Neighbors who hold the two halves of a clause settle it in 8 seconds. If either half leaves the building first, the clause is lost.
 - Other neighbors make small talk for 5 seconds, and then swap what they hold. That's how a tired delegate passes a half to a fresher one, and how a half ends up with the person you were about to serve.
@@ -46,7 +46,7 @@ Three halves without their partners jam the counter, since nobody can leave with
 ### More patience, or less
 `--patience N` adds N seconds to the patience that every delegate is dealt. N is a whole number from -25 to 25, and it works with or without `--seed` and `--hard`. A number deals the same coats, queue, tickets and halves with any patience, so you can practice a summit and then play it for real. Talks and penalties don't change, and a bar is full at 70 seconds or more. The opening card and the treaty give the change, as in "Summit No. 1815, patience +20 s".
 
-You're never dealt a summit that can't be won in full, and too little patience can make one impossible. A win counts only if it makes no call in the first half second after the cloakroom opens, though you may call that early. If the game finds no way to win the number that you asked for, it says so and exits with status 2, and `h` won't switch to such a summit. That almost never happens down to -10. It happens to about one ordinary summit in four at -20, and two hard ones in five, and to seven in eight of either kind at -25. A summit that's dealt with some patience is dealt with any more. Without `--seed`, the game picks a number that can be won both ways, which can take up to a second or so. With less patience, a win may take calls, quick fetching and exact timing, even in an ordinary summit.
+You're never dealt a summit that can't be won in full, and too little patience can make one impossible. A win counts only if it makes no call in the first half second after the cloakroom opens, though you may call that early. If the game finds no way to win the number that you asked for, it says so and exits with status 2, and if `h` would switch to such a summit, the card says so and the chosen one stays. That almost never happens down to -10. It happens to about one ordinary summit in four at -20, and two hard ones in five, and to seven in eight of either kind at -25. A summit that's dealt with some patience is dealt with any more. Without `--seed`, the game picks a number that can be won both ways, which can take up to a second or so. With less patience, a win may take calls, quick fetching and exact timing, even in an ordinary summit.
 
 ## What's proved
 The proofs are about the game's state, and stop short of the keys, the clock and the screen. They count time in ticks, which are 20 to a second, and don't rule out a crash.
@@ -100,7 +100,7 @@ Every summit that you're offered can be won in full. That's checked at each deal
 - If the first can't win with the patience that you chose, the game searches for a win by a second, who knows the summit by heart. They take a second for a coat, and a tenth more for each hook. They have perfect timing, but make no call in the first half second.
 - If that search finds nothing, the game tries each smaller patience, down to -25. A win that's found there is played through again with the patience that you chose, and the game would stop with an error if it didn't win.
 
-It's proved only that no summit is dealt unless one of those attendants has passed the check with that very patience, and that the second's check allows no call in the first half second. That the checks are otherwise right, that the attendants play as described, and that the real rail is quick enough for them are only tested. So is that dealing is quick, and that a win always carries over to more patience. The tests play hard summits 0 to 999, and others at random.
+It's proved only that no summit is dealt unless one of those attendants has passed the check with that very patience, and that the second's check allows no call in the first half second. That the checks are otherwise right, that the attendants play as described, and that the real rail is quick enough for them are only tested. So is that dealing is quick, that the first attendant also wins with extra patience, and that a win always carries over to more patience. The tests play hard summits 0 to 999, and others at random.
 
 A refusal doesn't mean that a summit can't be won. The search doesn't try every timing, and gives up after 100,000 positions.
 
@@ -110,4 +110,4 @@ A refusal doesn't mean that a summit can't be won. The search doesn't try every 
 - All that's on the screen, including the news and the colors, and putting the terminal back.
 - The treaty's text: the words and names in each article, their order, its title, heading and tally, and that its verdict is true of the evening.
 - That small talk takes 5 seconds, that a wrong coat costs 5, and that an arrow is worth one hook or five.
-- That both halves of six clauses are dealt, in the order that NOTES.md allows, that the first four tickets are clean, and that a number always deals the same summit.
+- That both halves of six clauses are dealt, that an ordinary summit never jams if nobody is called, that the first four tickets are clean, and that a number always deals the same summit.
