@@ -88,6 +88,18 @@ test "an evening that runs to its end prints its treaty, after Enter" {
   expect Stdout.out.ends_with("{treaty.document(game.counter, 1)}\n")
 }
 
+test "one q on the closing card prints the treaty, with an unfinished clause cut short" {
+  set_time_limit(120s)
+  run_as_written()
+  choose("--seed 1815")
+  Stdin.after(1s, "\r")
+  Stdin.after(270s, "q")
+  expect main() == 0
+  expect Stdout.out.contains(
+    "Article 5. River (unfinished, and not binding)\n    Haggleburg shall have the left ba...\n"
+  )
+}
+
 test "a seed that's out of range is refused" {
   Env.arguments = ["--seed", each("-1", "4294967296", "goose")]
   expect main() == 2

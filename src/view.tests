@@ -856,3 +856,89 @@ test "h switches to such a summit too, and doesn't search again when it's held" 
   expect player.screen().contains("Chosen: ORDINARY summit 2346, patience -17 s")
   expect player.open() == ["Vostrania 53s", "Drizzlemark 28s", "Snubia 28s"]
 }
+
+test "a delegate's face sours at 20, 10 and 5 seconds" {
+  var player = Player.new(1815, :briefing)
+  player.tap(["\r"], 1s)
+  for seconds in reverse 1..=40 {
+    face = match seconds {
+      21..=40 => "(•_•)"
+      11..=20 => "(¬_¬)"
+      6..=10 => "(ò_ó)"
+      else => "(>_<)"
+    }
+
+    expect player.at(1).starts_with("The Dithers {seconds}s")
+    expect readout.cells(player.screen(), 9, 28, 5) == face
+    for _ in 0..ticks.per_second { player.app.game.tick() }
+  }
+}
+
+test "small talk is a remark, and then its reply" {
+  (time, said) = each(
+    (9500ms, [`"Did you try the salmon?"`, ""]),
+    (11s, [`"Did you try the salmon?"`, `"I vetoed it."`]),
+    (16s, [`"How is your president?"`, `"Which one?"`]),
+  )
+  var player = Player.new(1815, :briefing)
+  player.tap(["\r"], time)
+  expect [5, 6].map(row => "{readout.cells(player.screen(), row, 0, 80).replace("│", "").trim()}")
+    == said.map(line => "{line}")
+}
+
+test "neighbors with nothing to pass on murmur, but not across an empty place" {
+  var player = Player.new(1815, :briefing)
+  player.tap(["\r"], 20s)
+  expect readout.cells(player.screen(), 4, 0, 80) == ""
+  expect [0, 1].all(
+    pair => readout.cells(player.screen(), 6, 4 + 26 * pair, 26) == "( polite murmuring )"
+  )
+  player.wait(21s)
+  expect player.news().starts_with("The Dithers storms off")
+  expect not player.screen().contains("murmuring")
+}
+
+test "the closing card stays up through Space, 1, p and Esc, and one q ends the game" {
+  var player = Player.new(1815)
+  while not player.app.game.counter.is_deserted() { player.app.game.tick() }
+  card = player.screen()
+  expect card.contains("THE CLOAKROOM MEMORANDUM")
+  expect card.contains("1 of 6 clauses settled, 0 of 14 signatures.")
+  for key in [" ", "1", "p", "\x1b"] {
+    player.tap([key], 1s)
+    expect player.screen() == card and not player.session.has_quit()
+  }
+
+  player.press("q")
+  expect player.session.has_quit()
+}
+
+test "the news says when a delegate who's served just goes home" {
+  var player = summit_1815()
+  player.wait_for_clocks()
+  player.press(" 2")
+  expect player.news() == "The Dithers buttons up and goes home."
+}
+
+test "Esc opens, pauses and goes on, ? only pauses, and Space goes on without taking a coat" {
+  var player = Player.new(1815, :briefing)
+  for (key, is_paused) in [
+    ("\x1b", false),
+    ("\x1b", true),
+    ("\x1b", false),
+    ("?", true),
+    ("?", true),
+    (" ", false),
+  ] {
+    player.press(key)
+    expect player.screen().contains("Paused") == is_paused
+    expect player.screen().contains("Your hands are empty") == not is_paused
+  }
+}
+
+test "the opening card is centered in a larger window" {
+  var player = Player.new(1815, :briefing)
+  player.session.resize((120, 40))
+  expect readout.cells(player.screen(), 8, 20, 1) == "╭"
+  expect readout.cells(player.screen(), 31, 99, 1) == "╯"
+}
