@@ -1,8 +1,8 @@
 // The cards that are shown while the clock is stopped.
 import extra/tui { Frame, Style }
 import ./counter { Counter }
-import ./game { Game }
 import ./stage { bad, brass, faint, plain, put_box, put_centered, strong }
+import ./summits { Summit }
 import ./treaty
 
 const middle = stage.width / 2
@@ -43,19 +43,19 @@ pub fn draw_briefing(edit frame: Frame, prompt: Str) {
 }
 
 // This goes on the briefing, while the summit can still be changed.
-pub fn draw_choice(edit frame: Frame, game: Game) {
-  chosen = "Chosen: {game.difficulty.name.upper_ascii()} summit {game.seed}"
+pub fn draw_choice(edit frame: Frame, summit: Summit) {
+  chosen = "Chosen: {summit.difficulty.name.upper_ascii()} summit {summit.number}"
   put_centered(
     edit frame,
     middle,
     21,
-    "{chosen}{treaty.patience_note(game.extra_patience)}    h: switch to {game.difficulty.other().name}",
+    "{chosen}{treaty.patience_note(summit.extra_patience)}    h: switch to {summit.difficulty.other().name}",
     strong,
   )
 }
 
-pub fn draw_refused_switch(edit frame: Frame, game: Game) {
-  reason = "no way was found to win the {game.difficulty.other().name} one with this patience"
+pub fn draw_refused_switch(edit frame: Frame, summit: Summit) {
+  reason = "no way was found to win the {summit.difficulty.other().name} one with this patience"
   put_centered(edit frame, middle, 20, "Can't switch: {reason}.", bad)
 }
 

@@ -182,7 +182,7 @@ pub fn Counter.new(take queue: List<Delegate>) -> Counter {
 }
 
 // The same opening, with this many ticks added to the patience of everyone in the queue.
-pub fn Counter.with_extra_patience(self, tick_count: Int) -> Counter {
+pub fn Counter.with_extra_patience_ticks(self, tick_count: Int) -> Counter {
   proved require @is_unopened()
   claim result.is_more_patient_than(self, tick_count)
 

@@ -8,18 +8,8 @@ import ./countries { Country }
 import ./jams
 import ./rail { Rail, Ticket }
 import ./rehearsal
+import ./summits { Difficulty }
 import ./ticks
-
-pub type Difficulty = ordinary | hard
-
-pub fn Difficulty.other(self) -> Difficulty {
-  if self == :hard { :ordinary } else { :hard }
-}
-
-pub const min_extra_patience = -25
-
-// The seconds that the player adds to every delegate's patience.
-pub type ExtraPatience = Int where min_extra_patience <= it <= 25
 
 pub const clause_count = 6
 const min_calls_if_hard = 3

@@ -6,18 +6,17 @@ import random
 import ./coats { Hook }
 import ./counter { Counter, Event, Place, Turn }
 import ./countries { Country }
-import ./dealing { Difficulty, ExtraPatience, min_extra_patience }
+import ./dealing
 import ./jams
 import ./motor { Motor, Push }
 import ./rail { Rail, Ticket }
 import ./rehearsal
 import ./search
+import ./summits { ExtraPatience, Summit, min_extra_patience }
 import ./ticks
 
 pub type Game {
-  pub readonly seed: u32,
-  pub readonly difficulty: Difficulty,
-  pub readonly extra_patience: ExtraPatience = 0,
+  pub readonly summit: Summit,
   pub readonly rail: Rail,
   pub readonly motor: Motor,
   pub readonly counter: Counter,
@@ -56,13 +55,10 @@ pub type Game {
   }
 
   // A hard summit always needs a third call, which `hard_win_takes_three_calls` spells out.
-  claim if @difficulty == :hard { jams.needs_more_than(@counter, 2) }
+  claim if @summit.difficulty == :hard { jams.needs_more_than(@counter, 2) }
 
   // What the treaty's heading names stays the same all evening.
-  claim every method { @difficulty == old @difficulty }
-  claim every method {
-    @seed == old @seed and @extra_patience == old @extra_patience
-  }
+  claim every method { @summit == old @summit }
 
   // Nobody goes home content without being served.
   claim every method except [serve] { @counter.signatures() == (old @counter).signatures() }
@@ -81,75 +77,61 @@ pub type Game {
     }
   }
 
-// The same seed and difficulty always give the same evening.
-pub fn Game.new(seed: u32, difficulty: Difficulty = :ordinary) -> Game {
+// The same summit always gives the same evening, whether or not it can be won with that patience.
+pub fn Game.new(summit: Summit) -> Game {
   claim dealing.has_a_coat_each(result.counter.queue, result.rail)
   claim result.rail.whereabouts.all(place => place == :on_hook)
-  claim rehearsal.succeeds_with(
-    result.counter,
-    if difficulty == :hard { ticks.per_second / 2 } else { 0 },
-  )
-  claim result.counter.is_unopened() and result.offended.is_empty()
-  claim result.seed == seed and result.difficulty == difficulty
-
-  var rng = random.new(seed)
-  rail = Rail.new(edit rng)
-  counter = dealing.deal(edit rng, rail, difficulty)
-  prove every ticket: Ticket { counter.holders_of(ticket) <= 1 } by {
-    dealing.tickets_are_unique(counter.queue, rail, ticket)
+  claim if summit.extra_patience == 0 {
+    rehearsal.succeeds_with(
+      result.counter,
+      if summit.difficulty == :hard { ticks.per_second / 2 } else { 0 },
+    )
   }
 
-  Game { seed, difficulty, rail, motor: Motor.new(), counter }
+  claim result.counter.is_unopened() and result.offended.is_empty()
+  claim result.summit == summit
+
+  var rng = random.new(summit.number)
+  rail = Rail.new(edit rng)
+  dealt = dealing.deal(edit rng, rail, summit.difficulty)
+  prove every ticket: Ticket { dealt.holders_of(ticket) <= 1 } by {
+    dealing.tickets_are_unique(dealt.queue, rail, ticket)
+  }
+
+  counter = dealt.with_extra_patience_ticks(summit.extra_patience * ticks.per_second)
+  Game { summit, rail, motor: Motor.new(), counter }
 }
 
-// The same evening with more patience or less, unless no way is found to win that in full.
-pub fn Game.with_patience(seed: u32, difficulty: Difficulty, extra: ExtraPatience) -> Game? {
-  claim if result is some(game) {
-    differs_only_in_patience(Game.new(seed, difficulty), game, extra)
+// The summit's evening, unless no way is found to win it in full.
+pub fn Game.with_patience(summit: Summit) -> Game? {
+  claim if result is some(game) { identical(game, Game.new(summit)) and has_a_win(game) }
+  claim if summit.extra_patience == 0 { result is not none }
+  claim (result is not none) == any tried in min_extra_patience..=summit.extra_patience {
+    is_win_found(Summit { ..summit, extra_patience: tried })
   }
 
-  claim if result is some(game) {
-    game.seed == seed and game.difficulty == difficulty and game.extra_patience == extra
-  }
-
-  claim if result is some(game) { game.counter.is_unopened() and has_a_win(game) }
-  claim if extra == 0 { result is not none }
-  claim (result is not none)
-    == any tried in min_extra_patience..=extra { is_win_found(seed, difficulty, tried) }
-
-  dealt = Game.new(seed, difficulty)
-  changed = dealt.with_extra_patience(extra)
-  if changed.can_be_won() { return changed }
+  game = Game.new(summit)
+  if game.can_be_won() { return game }
 
   // More patience gives the search more to try, so it may give up on a summit that it wins with
   // less. Those moves win here too. A refusal needs every one of these tries, so they run at once.
   is_found = parallel.filled_by(
-    extra - min_extra_patience,
-    step => is_win_found(seed, difficulty, min_extra_patience + step),
+    summit.extra_patience - min_extra_patience,
+    step => is_win_found(Summit { ..summit, extra_patience: min_extra_patience + step }),
   )
-  hurried = dealt.with_extra_patience(min_extra_patience + try is_found.find(true))
-  if not changed.is_won_like(hurried) { panic("more patience has spoiled a win") }
-  changed
+  hurried = Summit { ..summit, extra_patience: min_extra_patience + try is_found.find(true) }
+  if not game.is_won_like(Game.new(hurried)) { panic("more patience has spoiled a win") }
+  game
 }
 
 // Whether a win is found by trying just this patience. If so, the summit is sure to be dealt.
-pub fn is_win_found(seed: u32, difficulty: Difficulty, extra: ExtraPatience) -> Bool {
-  Game.new(seed, difficulty).with_extra_patience(extra).can_be_won()
-}
-
-fn Game.with_extra_patience(self, extra: ExtraPatience) -> Game {
-  proved require @counter.is_unopened()
-  claim differs_only_in_patience(self, result, extra)
-
-  counter = @counter.with_extra_patience(extra * ticks.per_second)
-  Game { ..self, extra_patience: extra, counter }
-}
+pub fn is_win_found(summit: Summit) -> Bool { Game.new(summit).can_be_won() }
 
 // The rehearsal is the quicker, and is enough unless patience has been taken away.
 fn Game.can_be_won(self) -> Bool {
   claim result == has_been_won(self)
 
-  rehearsal.succeeds_with(@counter, dealing.ticks_to_react(@difficulty))
+  rehearsal.succeeds_with(@counter, dealing.ticks_to_react(@summit.difficulty))
     or search.find_win(@counter, @rail) is not none
 }
 
@@ -246,5 +228,5 @@ pub fn Game.tick(edit self) {
 
   @motor.tick()
   if @counter.tick().last() is some(event) { @news = event }
-  proof if @difficulty == :hard { jams.need_outlasts_change(old @counter, @counter, 2) }
+  proof if @summit.difficulty == :hard { jams.need_outlasts_change(old @counter, @counter, 2) }
 }

@@ -2,7 +2,9 @@ import codec
 import sha256
 import ./clauses { Clause }
 import ./counter { Delegate, Departure }
+import ./helpers { summit }
 import ./rehearsal
+import ./summits { Difficulty }
 
 fn Game.run(edit self, tick_count: Int) {
   for _ in 0..tick_count { @tick() }
@@ -40,7 +42,7 @@ fn best_push(gap: Int) -> Push {
 }
 
 fn opened() -> Game {
-  var game = Game.new(1)
+  var game = Game.new(summit(1))
   game.run(21)
   game
 }
@@ -67,7 +69,7 @@ test "nothing comes of serving with empty hands, or serving an empty place" {
   game.serve(0)
   expect game == opened()
 
-  var early = Game.new(1)
+  var early = Game.new(summit(1))
   early.grab()
   before = copy early
   early.serve(0)
@@ -75,9 +77,9 @@ test "nothing comes of serving with empty hands, or serving an empty place" {
 }
 
 test "whoever storms off leaves their coat on its hook" {
-  var game = Game.new(1)
+  var game = Game.new(summit(1))
   while not game.counter.is_deserted() { game.tick() }
-  expect game.rail == Game.new(1).rail
+  expect game.rail == Game.new(summit(1)).rail
 }
 
 // Plays on the real rail, at 5 seconds a coat.
@@ -103,11 +105,11 @@ fn check_win_without_calling(take game: Game) {
 test "any summit can be won on the real rail, with two seconds to think about each coat" (
   seed: u32,
 ) {
-  check_win_without_calling(Game.new(seed))
+  check_win_without_calling(Game.new(summit(seed)))
 }
 
 test "brisk service gets everybody home, and settles nothing" (seed: u32) {
-  var game = Game.new(seed), place = 0
+  var game = Game.new(summit(seed)), place = 0
   while not game.counter.is_deserted() {
     if game.counter.at(place) is some(delegate) {
       _ = game.fetch_by_hand(place)
@@ -126,7 +128,7 @@ test "brisk service gets everybody home, and settles nothing" (seed: u32) {
 
 // Returns a short hash of all that a summit's number decides.
 fn fingerprint(seed: u32, difficulty: Difficulty = :ordinary) -> Text {
-  game = Game.new(seed, difficulty)
+  game = Game.new(summit(seed, difficulty))
   var hash = sha256.Sha256.new()
 
   // The hashes are older than this field.
@@ -213,7 +215,7 @@ fn comes_to_a_jam(counter: Counter, order: [Int]) -> Bool {
 }
 
 fn check_hard_summit(seed: u32) {
-  game = Game.new(seed, :hard)
+  game = Game.new(summit(seed, :hard))
   expect cheap_orders.all(order => comes_to_a_jam(game.counter, order))
   check_win_by_calling(game)
 }
@@ -235,22 +237,25 @@ test "extra patience changes every delegate's by the same amount, and nothing el
   extra: ExtraPatience,
 ) {
   set_time_limit(120s)
-  game = Game.with_patience(seed, difficulty, extra) else {
+  game = Game.with_patience(summit(seed, difficulty, extra)) else {
     expect extra < 0
     return
   }
 
   restored = game.counter.queue.map(now => Delegate { ..now, patience: now.patience - 20 * extra })
-  expect game.extra_patience == extra and game.counter == Counter.new(game.counter.queue)
-  expect Game { ..game, extra_patience: 0, counter: Counter.new(restored) }
-    == Game.new(seed, difficulty)
+  expect game.summit == summit(seed, difficulty, extra)
+    and game.counter == Counter.new(game.counter.queue)
+  expect Game { ..game, summit: summit(seed, difficulty), counter: Counter.new(restored) }
+    == Game.new(summit(seed, difficulty))
 }
 
 test "with more patience, any summit can still be won at 5 seconds a coat" (seed: u32) {
   set_time_limit(120s)
   extra = each(1, 25)
-  check_win_without_calling(Game.with_patience(seed, :ordinary, extra) else panic("it's refused"))
-  check_win_by_calling(Game.with_patience(seed, :hard, extra) else panic("it's refused"))
+  check_win_without_calling(
+    Game.with_patience(summit(seed, :ordinary, extra)) else panic("it's refused")
+  )
+  check_win_by_calling(Game.with_patience(summit(seed, :hard, extra)) else panic("it's refused"))
 }
 
 // Returns the hook of each coat that these moves hand over, in order.
@@ -287,11 +292,9 @@ fn Game.work_toward(edit self, hook: Hook) {
 
 // Returns the search's moves for this evening, or else for the nearest with less patience.
 fn winning_moves(game: Game) -> List<search.Move> {
-  dealt = Game.new(game.seed, game.difficulty)
-  for extra in reverse -25..=game.extra_patience {
-    if search.find_win(dealt.with_extra_patience(extra).counter, game.rail) is some(moves) {
-      return moves
-    }
+  for extra in reverse -25..=game.summit.extra_patience {
+    hurried = Game.new(Summit { ..game.summit, extra_patience: extra })
+    if search.find_win(hurried.counter, game.rail) is some(moves) { return moves }
   }
 
   panic("no win was found")
@@ -325,14 +328,14 @@ fn check_win_by_heart(take game: Game) {
 
   expect game.counter.drafts.count((_, draft) => draft.is_settled()) == 6
   expect game.counter.departures.count(departure => departure.mood == :content) == 14
-  if game.difficulty == :hard { expect game.counter.out_of_turn.size >= 3 }
+  if game.summit.difficulty == :hard { expect game.counter.out_of_turn.size >= 3 }
 }
 
 test "with less patience, each of summits 0 to 49 is refused, or can be won on the real rail" {
   set_time_limit(120s)
   (difficulty, extra) = (each(Difficulty.all), each(-5, -10, -15, -20, -25))
   games = List
-    .filled_by(50, seed => Game.with_patience(u32(seed), difficulty, extra))
+    .filled_by(50, seed => Game.with_patience(summit(u32(seed), difficulty, extra)))
     .filter_map(game => game)
   expect if extra >= -10 { games.size == 50 } else { games.size > 0 }
   for game in games { check_win_by_heart(game) }
@@ -344,7 +347,7 @@ test "so is any other summit, with any patience" (
   extra: ExtraPatience,
 ) {
   set_time_limit(120s)
-  if Game.with_patience(seed, difficulty, extra) is some(game) { check_win_by_heart(game) }
+  if Game.with_patience(summit(seed, difficulty, extra)) is some(game) { check_win_by_heart(game) }
 }
 
 type Step = grab | spin(Push) | offer(Place) | offer_to_all | call(Turn) | idle(seconds: u8)
@@ -368,7 +371,7 @@ test "while a coat stays in hand, it costs each delegate 5 seconds once, whateve
   seed: u32,
   steps: List<Step>,
 ) {
-  var game = Game.new(seed), paid = Set<Country>()
+  var game = Game.new(summit(seed)), paid = Set<Country>()
   game.run(21)
   game.grab()
   for step in steps {
@@ -387,7 +390,7 @@ test "while a coat stays in hand, it costs each delegate 5 seconds once, whateve
 }
 
 test "a newcomer pays for their own first offer, and a second is free even with seconds left" {
-  var game = Game.new(1815), paid = Set<Country>()
+  var game = Game.new(summit(1815)), paid = Set<Country>()
   game.run(21)
   game.grab()
   game.check_offer(0, edit paid)
@@ -405,7 +408,7 @@ test "a summit that the search gives up on is dealt, if it's dealt with less pat
   (seed, least) = each((u32(123), -24), (u32(2346), -19))
   refused = List
     .filled_by(51, n => n - 25)
-    .filter(extra => Game.with_patience(seed, :ordinary, extra) is none)
+    .filter(extra => Game.with_patience(summit(seed, :ordinary, extra)) is none)
   expect refused == List.filled_by(least + 25, n => n - 25)
 }
 
@@ -413,6 +416,7 @@ test "such a summit can be won on the real rail, though the win is two seconds f
   set_time_limit(120s)
   (seed, difficulty, extra) =
     each((u32(3217), Difficulty.ordinary, -16), (u32(549), Difficulty.hard, -18))
-  expect not is_win_found(seed, difficulty, extra) and not is_win_found(seed, difficulty, extra - 1)
-  check_win_by_heart(Game.with_patience(seed, difficulty, extra) else panic("it's refused"))
+  expect not is_win_found(summit(seed, difficulty, extra))
+    and not is_win_found(summit(seed, difficulty, extra - 1))
+  check_win_by_heart(Game.with_patience(summit(seed, difficulty, extra)) else panic("it's refused"))
 }

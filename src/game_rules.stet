@@ -30,7 +30,7 @@ spec fn differs_only_in_patience(dealt: Game, game: Game, seconds: Int) -> Bool 
 spec fn has_been_won(game: Game) -> Bool {
   rehearsal.succeeds_with(
     game.counter,
-    if game.difficulty == :hard { ticks.per_second / 2 } else { 0 },
+    if game.summit.difficulty == :hard { ticks.per_second / 2 } else { 0 },
   )
     or (search.find_win(game.counter, game.rail) is some(moves)
       and search.is_won_by(game.counter, game.rail, moves))
@@ -42,22 +42,26 @@ spec fn has_a_win(game: Game) -> Bool {
     or any moves: List<search.Move> { search.is_won_by(game.counter, game.rail, moves) }
 }
 
+// A change of patience gives everyone exactly that much more, and changes nothing else.
+pub proof fn patience_changes_nothing_else(summit: Summit) {
+  claim differs_only_in_patience(
+    Game.new(Summit { ..summit, extra_patience: 0 }),
+    Game.new(summit),
+    summit.extra_patience,
+  )
+}
+
 // A summit that's dealt with some patience is dealt with any more.
-pub proof fn more_patience_is_never_refused(
-  seed: u32,
-  difficulty: Difficulty,
-  less: ExtraPatience,
-  more: ExtraPatience,
-) {
-  require less <= more
-  claim if Game.with_patience(seed, difficulty, more) returns none {
-    Game.with_patience(seed, difficulty, less) is none
+pub proof fn more_patience_is_never_refused(summit: Summit, less: ExtraPatience) {
+  require less <= summit.extra_patience
+  claim if Game.with_patience(summit) returns none {
+    Game.with_patience(Summit { ..summit, extra_patience: less }) is none
   }
 }
 
 // However it's played, a hard summit is never won in full with fewer than three out of turn.
 pub proof fn hard_win_takes_three_calls(game: Game) {
-  require game.difficulty == :hard
+  require game.summit.difficulty == :hard
   claim if game.counter.is_triumph() { game.counter.out_of_turn.size >= 3 }
 
   jams.triumph_meets_need(game.counter, 2)

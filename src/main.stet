@@ -6,8 +6,8 @@ import io
 import screen_io { ScreenIo }
 import terminal
 import extra/term_ui as ui
-import ./dealing { Difficulty, ExtraPatience }
 import ./game { Game, is_win_found }
+import ./summits { Difficulty, ExtraPatience, Summit }
 import ./treaty
 import ./view { App }
 
@@ -43,20 +43,30 @@ fn random_seed(extra: ExtraPatience) -> u32 {
   loop {
     seed = u32(Random.below(100_000))
     if extra >= 0 { return seed }
-    if Difficulty.all.all(difficulty => is_win_found(seed, difficulty, extra)) { return seed }
+    if Difficulty.all.all(difficulty => is_win_found(Summit {
+      number: seed,
+      difficulty,
+      extra_patience: extra,
+    })) {
+      return seed
+    }
   }
 }
 
 fn main() -> u8 {
   options = cli.read<Options>("cloakroom") catch e { return cli.report(e) }
-  seed = options.seed else random_seed(options.patience)
-  difficulty: Difficulty = if options.hard { :hard } else { :ordinary }
-  game = Game.with_patience(seed, difficulty, options.patience) else {
-    summit: LogLine = if options.hard { "hard summit {seed}" } else { "summit {seed}" }
+  summit = Summit {
+    number: options.seed else random_seed(options.patience),
+    difficulty: if options.hard { :hard } else { :ordinary },
+    extra_patience: options.patience,
+  }
+
+  game = Game.with_patience(summit) else {
+    kind: LogLine = if summit.difficulty == :hard { "hard summit" } else { "summit" }
     return cli.report(
       cli.invalid(
         "cloakroom",
-        "no way was found to win {summit} in full with --patience {options.patience}",
+        "no way was found to win {kind} {summit.number} in full with --patience {summit.extra_patience}",
       )
     )
   }
@@ -68,9 +78,7 @@ fn main() -> u8 {
 
   if ending is :interrupted { return 130 }  // as a shell reports Ctrl-C
   if app.phase is not :briefing {
-    Console.print(
-      treaty.document(app.game.counter, seed, app.game.difficulty, app.game.extra_patience)
-    )
+    Console.print(treaty.document(app.game.counter, app.game.summit))
   }
 
   0

@@ -3,6 +3,7 @@ import sockets { FakeSignals }
 import system { FakeEnv, FakeLog, FakeStdin, FakeStdout }
 import unix { FakeTerminal }
 import extra/tui
+import ./helpers { summit }
 import ./legibility
 
 with Env = FakeEnv.new(),
@@ -27,12 +28,15 @@ test "there's no treaty if the cloakroom never opened" {
   expect main() == 0 and not Stdout.out.contains("Article")
 }
 
+// The treaty of a cloakroom that's closed as soon as it opens.
+fn blank_treaty(chosen: Summit) -> Text { treaty.document(Game.new(chosen).counter, chosen) }
+
 test "--seed chooses the summit" {
   run_as_written()
   Env.arguments = ["--seed", "4294967295"]
   Stdin.after(1s, "\rqq")
   expect main() == 0
-  expect Stdout.out.contains(treaty.document(Game.new(4294967295).counter, 4294967295))
+  expect Stdout.out.contains(blank_treaty(summit(4294967295)))
 }
 
 test "--hard deals a hard summit, and so does h on the opening card" {
@@ -47,8 +51,8 @@ test "--hard deals a hard summit, and so does h on the opening card" {
   choose(options)
   Stdin.after(1s, keys)
   expect main() == 0
-  game = Game.new(1815, if is_hard { :hard } else { :ordinary })
-  expect Stdout.out.ends_with("{treaty.document(game.counter, 1815, game.difficulty)}\n")
+  chosen = summit(1815, if is_hard { :hard } else { :ordinary })
+  expect Stdout.out.ends_with("{blank_treaty(chosen)}\n")
   expect Stdout.out.contains(
     if is_hard { "  Hard Summit No. 1815\n" } else { "  Summit No. 1815\n" }
   )
@@ -60,7 +64,7 @@ test "--hard by itself deals a random hard summit, whose number deals it again" 
   Stdin.after(1s, "\rqq")
   expect main() == 0
   number = printed_number()
-  expect Stdout.out.contains(treaty.document(Game.new(number, :hard).counter, number, :hard))
+  expect Stdout.out.contains(blank_treaty(summit(number, :hard)))
 }
 
 fn printed_number() -> u32 {
@@ -73,7 +77,7 @@ test "the number on a random summit's treaty deals that summit again" {
   Stdin.after(1s, "\rqq")
   expect main() == 0
   number = printed_number()
-  expect Stdout.out.contains(treaty.document(Game.new(number).counter, number))
+  expect Stdout.out.contains(blank_treaty(summit(number)))
 }
 
 test "an evening that runs to its end prints its treaty, after Enter" {
@@ -82,10 +86,10 @@ test "an evening that runs to its end prints its treaty, after Enter" {
   Env.arguments = ["--seed", "1"]
   Stdin.after(1s, "\r")
   Stdin.after(10m, "\r")
-  var game = Game.new(1)
+  var game = Game.new(summit(1))
   while not game.counter.is_deserted() { game.tick() }
   expect main() == 0 and Terminal.mode is :normal
-  expect Stdout.out.ends_with("{treaty.document(game.counter, 1)}\n")
+  expect Stdout.out.ends_with("{treaty.document(game.counter, summit(1))}\n")
 }
 
 test "one q on the closing card prints the treaty, with an unfinished clause cut short" {
@@ -132,10 +136,9 @@ test "a random summit takes any patience, with or without h, and its heading dea
   choose("--patience {extra} {if is_hard { "--hard" } else { "" }}")
   Stdin.after(1s, if presses_h { "h\rqq" } else { "\rqq" })
   expect main() == 0
-  (number, difficulty) =
-    (printed_number(), if is_hard != presses_h { Difficulty.hard } else { Difficulty.ordinary })
-  game = Game.with_patience(number, difficulty, extra) else panic("it's refused")
-  expect Stdout.out.ends_with("{treaty.document(game.counter, number, difficulty, extra)}\n")
+  chosen = summit(printed_number(), if is_hard != presses_h { :hard } else { :ordinary }, extra)
+  expect Game.with_patience(chosen) is not none
+  expect Stdout.out.ends_with("{blank_treaty(chosen)}\n")
 }
 
 test "a patience that can't be used is refused in one line, with no game" {

@@ -112,7 +112,8 @@ fn check_rail(screen: Str, game: Game) {
     "Your hands are empty"
   }
 
-  expect cells(screen, 21, 0, 40) == if game.difficulty == :hard { "HARD SUMMIT" } else { "" }
+  expect cells(screen, 21, 0, 40)
+    == if game.summit.difficulty == :hard { "HARD SUMMIT" } else { "" }
   expect cells(screen, 21, 40, 1) == "▲" and cells(screen, 21, 41, 39) == in_hand
   if not game.motor.is_still() { return }
 

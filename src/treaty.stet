@@ -3,7 +3,7 @@ import extra/tui
 import ./clauses { Clause }
 import ./counter { Counter, Departure, Mood, place_count }
 import ./countries { Country }
-import ./dealing { Difficulty, ExtraPatience }
+import ./summits { ExtraPatience, Summit }
 
 const page_width = 66
 
@@ -48,14 +48,9 @@ pub fn patience_note(extra: ExtraPatience) -> Text {
   ", patience {if extra > 0 { "+" } else { "" }}{extra} s"
 }
 
-pub fn document(
-  counter: Counter,
-  seed: u32,
-  difficulty: Difficulty = :ordinary,
-  extra: ExtraPatience = 0,
-) -> Text {
-  summit = if difficulty == :hard { "Hard Summit" } else { "Summit" }
-  name = "{summit} No. {seed}{patience_note(extra)}"
+pub fn document(counter: Counter, summit: Summit) -> Text {
+  kind = if summit.difficulty == :hard { "Hard Summit" } else { "Summit" }
+  name = "{kind} No. {summit.number}{patience_note(summit.extra_patience)}"
   rule = "=".repeat(page_width)
   heading = [rule, centered(title(settled_count(counter))), centered(name), rule]
   var parts: List<Text> = [

@@ -1,6 +1,7 @@
 import ./clauses { Concession, Half }
 import ./counter { Delegate, Event, Place }
 import ./game { Game }
+import ./helpers { summit }
 import ./rehearsal
 
 fn is_walkout(event: Event, country: Country) -> Bool {
@@ -24,7 +25,7 @@ test "the treaty has what was settled, what was cut short, and who signed" {
   while not counter.is_settled(:goose) { _ = counter.tick() }
   _ = counter.send_home(1)
   while counter.departures.size < 2 { _ = counter.tick() }
-  expect document(counter, 7) == """
+  expect document(counter, summit(7)) == """
     ==================================================================
                          THE CLOAKROOM MEMORANDUM
                                Summit No. 7
@@ -70,7 +71,7 @@ test "the last list has those who stepped up ahead of somebody, in the order tha
   }
 
   _ = counter.send_home(0)
-  expect document(counter, 7)
+  expect document(counter, summit(7))
     .contains("Drizzlemark.\n\nCalled out of turn: Pomerell, Lower Ulk.\n\n=====")
 }
 
@@ -108,7 +109,7 @@ fn Diary.serve(edit self, edit counter: Counter, place: Place) {
 }
 
 test "the treaty agrees with what the attendant saw" (seed: u32, services: List<(u8, Place)>) {
-  var counter = Game.new(seed).counter, diary = Diary {}
+  var counter = Game.new(summit(seed)).counter, diary = Diary {}
   for (delay, place) in services {
     for _ in 0..Int(delay) { diary.watch_tick(edit counter) }
     diary.serve(edit counter, place)
@@ -120,7 +121,7 @@ test "the treaty agrees with what the attendant saw" (seed: u32, services: List<
 // Random service settles few clauses, and hardly ever a late one.
 test "the treaty of a summit that's won names the two countries in all six articles" (seed: u32) {
   set_time_limit(120s)
-  var counter = Game.new(seed).counter, diary = Diary {}
+  var counter = Game.new(summit(seed)).counter, diary = Diary {}
   while not counter.is_deserted() {
     place = rehearsal.next_to_leave(counter) else {
       diary.watch_tick(edit counter)
@@ -138,7 +139,7 @@ test "the treaty of a summit that's won names the two countries in all six artic
 
 fn check_treaty(counter: Counter, seed: u32, diary: Diary) {
   Diary { seen, signed, articles } = diary
-  text = document(counter, seed)
+  text = document(counter, summit(seed))
   expect text.lines().all(line => line.size <= page_width)
   for clause in counter.agenda {
     expect text.contains(". {clause.title}\n") == seen.has(:settled(clause))
@@ -245,19 +246,19 @@ test "the verdict goes by the clauses that were settled, and whether most countr
     (6, 13, "a few bad colds"),
     (6, 14, "Peace in our time"),
   )
-  text = document(evening(settled, signatures), 1)
+  text = document(evening(settled, signatures), summit(1))
   expect text.contains(" {settled} of 6 clauses settled, {signatures} of 14 signatures.\n")
   expect text.contains(" {title(settled)}\n") and text.contains(words)
 }
 
 test "the verdict doesn't call everyone warmly dressed when six have left without a coat" {
-  text = document(evening(0, 8), 1)
+  text = document(evening(0, 8), summit(1))
   expect text.contains("Stormed off") and not text.contains("everyone")
 }
 
 test "the verdict is true of every evening, however many settled and however many signed" {
   (settled, signatures) = (each(0..=6), each(0..=14))
-  text = document(evening(settled, signatures), 1)
+  text = document(evening(settled, signatures), summit(1))
   expect text.contains(" {settled} of 6 clauses settled, {signatures} of 14 signatures.\n")
   check_verdict(text, settled, signatures)
 }

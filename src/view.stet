@@ -8,6 +8,7 @@ import ./game { Game }
 import ./motor { Push }
 import ./rail_view
 import ./stage
+import ./summits { Summit }
 import ./talk_view
 import ./ticks
 
@@ -68,8 +69,8 @@ fn switch_difficulty(edit app: App) {
   // A deal or a refusal can take a moment to work out, so a held key mustn't repeat either.
   if app.is_switch_refused { return }
 
-  other = app.set_aside.take()
-    else Game.with_patience(app.game.seed, app.game.difficulty.other(), app.game.extra_patience)
+  summit = Summit { ..app.game.summit, difficulty: app.game.summit.difficulty.other() }
+  other = app.set_aside.take() else Game.with_patience(summit)
   if other is some(game) {
     app.set_aside = replace(edit app.game, game)
   } else {
@@ -110,8 +111,8 @@ fn picture(app: App) -> Frame {
   match app.phase {
     :briefing => {
       cards.draw_briefing(edit frame, "Enter: open the cloakroom    q: quit")
-      cards.draw_choice(edit frame, app.game)
-      if app.is_switch_refused { cards.draw_refused_switch(edit frame, app.game) }
+      cards.draw_choice(edit frame, app.game.summit)
+      if app.is_switch_refused { cards.draw_refused_switch(edit frame, app.game.summit) }
     }
     :paused => cards.draw_briefing(
       edit frame,
@@ -134,5 +135,5 @@ fn draw_cloakroom(edit frame: Frame, game: Game) {
   counter_view.draw(edit frame, game)
   talk_view.draw(edit frame, game.counter)
   rail_view.draw(edit frame, game)
-  if game.difficulty == :hard { cards.draw_hard_sign(edit frame) }
+  if game.summit.difficulty == :hard { cards.draw_hard_sign(edit frame) }
 }

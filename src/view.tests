@@ -1,8 +1,9 @@
 // A Session runs the view with no terminal.
 import ./counter { Departure, Place, Turn }
-import ./dealing { Difficulty, ExtraPatience }
+import ./helpers { summit }
 import ./legibility
 import ./readout
+import ./summits { Difficulty, ExtraPatience }
 import ./treaty
 
 const left = "\x1b[D"
@@ -13,7 +14,7 @@ const down = "\x1b[B"
 type Player { app: App, session: ui.Session }
 
 fn Player.new(seed: u32, phase: Phase = :playing, difficulty: Difficulty = :ordinary) -> Player {
-  Player.of(Game.new(seed, difficulty), phase)
+  Player.of(Game.new(summit(seed, difficulty)), phase)
 }
 
 fn Player.of(take game: Game, phase: Phase) -> Player {
@@ -209,7 +210,7 @@ test "the first three delegates talk, and settle a clause if they're left alone"
 test "the clock doesn't start until the briefing is dismissed" {
   var player = Player.new(1, :briefing)
   player.wait(2s)
-  expect player.screen().contains("open the cloakroom") and player.app.game == Game.new(1)
+  expect player.screen().contains("open the cloakroom") and player.app.game == Game.new(summit(1))
   player.press(each("\r", " "))
   player.wait(2s)
   expect player.app.game.counter.at(2) is not none and player.app.game.rail.carried() is none
@@ -234,7 +235,7 @@ test "the game waits while the window is too small" {
   player.session.resize(each((79, 24), (80, 23)))
   expect player.screen().contains("Enlarge the window")
   player.wait(2s)
-  expect player.app.game == Game.new(1)
+  expect player.app.game == Game.new(summit(1))
   player.session.resize((120, 40))
   player.wait(2s)
   expect player.app.game.counter.at(2) is not none and player.screen().contains(" 01 ")
@@ -297,7 +298,7 @@ test "so it does with any patience" (
   actions: List<Action>,
 ) {
   set_time_limit(120s)
-  game = Game.with_patience(seed, difficulty, extra) else return
+  game = Game.with_patience(summit(seed, difficulty, extra)) else return
   check_actions(Player.of(game, :playing), actions)
 }
 
@@ -424,7 +425,7 @@ test "the closing card has the treaty's own title, tally and verdict" {
   while not player.app.game.counter.is_deserted() { player.app.game.tick() }
   counter = player.app.game.counter
   expect treaty.settled_count(counter) > 0
-  page = treaty.document(counter, 1).lines().map(line => "{line.trim()}")
+  page = treaty.document(counter, summit(1)).lines().map(line => "{line.trim()}")
   screen = player.screen()
   expect [3, 5, 7].map(row => readout.cells(screen, row, 1, 78))
     == [page[1], page[page.size - 3], page[page.size - 2]]
@@ -478,7 +479,7 @@ fn Player.treaty_so_far(edit self) -> Text {
   @press("qq")
   expect @session.has_quit()
   game = @app.game
-  treaty.document(game.counter, game.seed, game.difficulty, game.extra_patience)
+  treaty.document(game.counter, game.summit)
 }
 
 test "two calls pass over the first two twice, and then they stand their ground" {
@@ -589,9 +590,9 @@ test "h switches between the two summits of a number, and the opening card says 
   expect player.screen().contains("Chosen: ORDINARY summit 1815    h: switch to hard")
   player.press("h")
   expect player.screen().contains("Chosen: HARD summit 1815    h: switch to ordinary")
-  expect player.app.game == Game.new(1815, :hard)
+  expect player.app.game == Game.new(summit(1815, :hard))
   player.press("h")
-  expect player.screen().contains("ORDINARY") and player.app.game == Game.new(1815)
+  expect player.screen().contains("ORDINARY") and player.app.game == Game.new(summit(1815))
 }
 
 test "h does nothing once the cloakroom has opened" {
@@ -608,7 +609,10 @@ test "the screen shows in play whether the summit is hard" {
 }
 
 fn at_opening_card(seed: u32, difficulty: Difficulty, extra: ExtraPatience) -> Player {
-  Player.of(Game.with_patience(seed, difficulty, extra) else panic("it's refused"), :briefing)
+  Player.of(
+    Game.with_patience(summit(seed, difficulty, extra)) else panic("it's refused"),
+    :briefing,
+  )
 }
 
 // Opens the cloakroom, and returns the name and seconds of each of the first three as they step up.
@@ -729,7 +733,7 @@ test "h doesn't switch to a summit that can't be won with this patience, and the
   (seed, difficulty) = each((u32(2), Difficulty.ordinary), (u32(1), Difficulty.hard))
   var player = at_opening_card(seed, difficulty, -25)
   game = copy player.app.game
-  other = Game.new(seed, difficulty.other()).counter.queue
+  other = Game.new(summit(seed, difficulty.other())).counter.queue
   expect other.any(delegate => delegate.patience == 30 * 20 and delegate.concession is not none)
   expect not player.screen().contains("Can't switch")
   player.press(each("h", "hh"))
@@ -819,7 +823,7 @@ test "every capital does what its small letter does, on every screen" {
   (phase, size) = (each(Phase.all), each((80, 24), (60, 20)))
   for letter in "abcdefghijklmnopqrstuvwxyz".chars {
     // A call is standing, so that there's one to cancel.
-    var game = Game.new(1815)
+    var game = Game.new(summit(1815))
     game.call(1)
     var small = Player.of(game, phase), capital = Player.of(game, phase)
     small.session.resize(size)
@@ -832,7 +836,7 @@ test "every capital does what its small letter does, on every screen" {
 }
 
 fn Player.outcome(self) -> (Phase, Difficulty, Turn, Bool) {
-  (@app.phase, @app.game.difficulty, @app.game.counter.called, @session.has_quit())
+  (@app.phase, @app.game.summit.difficulty, @app.game.counter.called, @session.has_quit())
 }
 
 test "a call can be made at once, and one after half a second is in time for the second place" {
