@@ -1,7 +1,6 @@
 // One evening in the cloakroom. This module knows nothing about the screen or the clock.
 part game_rules
 
-import parallel
 import random
 import ./coats { Hook }
 import ./counter { Counter, Event, Place, Turn }
@@ -11,8 +10,7 @@ import ./jams
 import ./motor { Motor, Push }
 import ./rail { Rail, Ticket }
 import ./rehearsal
-import ./search
-import ./summits { ExtraPatience, Summit, min_extra_patience }
+import ./summits { Summit }
 import ./ticks
 
 pub type Game {
@@ -77,7 +75,8 @@ pub type Game {
     }
   }
 
-// The same summit always gives the same evening, whether or not it can be won with that patience.
+// The same summit always gives the same evening. This never refuses one, even if it has too little
+// patience to be won, so a game for the player comes from `vetting.deal_or_refuse`.
 pub fn Game.new(summit: Summit) -> Game {
   claim dealing.has_a_coat_each(result.counter.queue, result.rail)
   claim result.rail.whereabouts.all(place => place == :on_hook)
@@ -100,45 +99,6 @@ pub fn Game.new(summit: Summit) -> Game {
 
   counter = dealt.with_extra_patience_ticks(summit.extra_patience * ticks.per_second)
   Game { summit, rail, motor: Motor.new(), counter }
-}
-
-// The summit's evening, unless no way is found to win it in full.
-pub fn Game.with_patience(summit: Summit) -> Game? {
-  claim if result is some(game) { identical(game, Game.new(summit)) and has_a_win(game) }
-  claim if summit.extra_patience == 0 { result is not none }
-  claim (result is not none) == any tried in min_extra_patience..=summit.extra_patience {
-    is_win_found(Summit { ..summit, extra_patience: tried })
-  }
-
-  game = Game.new(summit)
-  if game.can_be_won() { return game }
-
-  // More patience gives the search more to try, so it may give up on a summit that it wins with
-  // less. Those moves win here too. A refusal needs every one of these tries, so they run at once.
-  is_found = parallel.filled_by(
-    summit.extra_patience - min_extra_patience,
-    step => is_win_found(Summit { ..summit, extra_patience: min_extra_patience + step }),
-  )
-  hurried = Summit { ..summit, extra_patience: min_extra_patience + try is_found.find(true) }
-  if not game.is_won_like(Game.new(hurried)) { panic("more patience has spoiled a win") }
-  game
-}
-
-// Whether a win is found by trying just this patience. If so, the summit is sure to be dealt.
-pub fn is_win_found(summit: Summit) -> Bool { Game.new(summit).can_be_won() }
-
-// The rehearsal is the quicker, and is enough unless patience has been taken away.
-fn Game.can_be_won(self) -> Bool {
-  claim result == has_been_won(self)
-
-  rehearsal.succeeds_with(@counter, dealing.ticks_to_react(@summit.difficulty))
-    or search.find_win(@counter, @rail) is not none
-}
-
-// Whether the search's win of the other evening wins this one.
-fn Game.is_won_like(self, other: Game) -> Bool {
-  search.find_win(other.counter, other.rail) is some(moves)
-    and search.is_won_by(@counter, @rail, moves)
 }
 
 pub fn Game.spin(edit self, push: Push, is_held: Bool = false) {

@@ -4,7 +4,9 @@ import ./clauses { Clause }
 import ./counter { Delegate, Departure }
 import ./helpers { summit }
 import ./rehearsal
-import ./summits { Difficulty }
+import ./search
+import ./summits { Difficulty, ExtraPatience }
+import ./vetting
 
 fn Game.run(edit self, tick_count: Int) {
   for _ in 0..tick_count { @tick() }
@@ -83,7 +85,7 @@ test "whoever storms off leaves their coat on its hook" {
 }
 
 // Plays on the real rail, at 5 seconds a coat.
-fn check_win_without_calling(take game: Game) {
+pub fn check_win_without_calling(take game: Game) {
   while not game.counter.is_deserted() {
     place = rehearsal.next_to_leave(game.counter) else {
       game.tick()
@@ -148,7 +150,7 @@ test "each number deals the hard summit that it always has" {
 }
 
 // Plays on the real rail. No key is pressed until half a second after the look that decides it.
-fn check_win_by_calling(take game: Game) {
+pub fn check_win_by_calling(take game: Game) {
   while not game.counter.is_deserted() {
     place = rehearsal.next_to_leave(game.counter) else {
       game.tick()
@@ -237,7 +239,7 @@ test "extra patience changes every delegate's by the same amount, and nothing el
   extra: ExtraPatience,
 ) {
   set_time_limit(120s)
-  game = Game.with_patience(summit(seed, difficulty, extra)) else {
+  game = vetting.deal_or_refuse(summit(seed, difficulty, extra)) else {
     expect extra < 0
     return
   }
@@ -247,15 +249,6 @@ test "extra patience changes every delegate's by the same amount, and nothing el
     and game.counter == Counter.new(game.counter.queue)
   expect Game { ..game, summit: summit(seed, difficulty), counter: Counter.new(restored) }
     == Game.new(summit(seed, difficulty))
-}
-
-test "with more patience, any summit can still be won at 5 seconds a coat" (seed: u32) {
-  set_time_limit(120s)
-  extra = each(1, 25)
-  check_win_without_calling(
-    Game.with_patience(summit(seed, :ordinary, extra)) else panic("it's refused")
-  )
-  check_win_by_calling(Game.with_patience(summit(seed, :hard, extra)) else panic("it's refused"))
 }
 
 // Returns the hook of each coat that these moves hand over, in order.
@@ -302,7 +295,7 @@ fn winning_moves(game: Game) -> List<search.Move> {
 
 // Plays the search's moves on the real rail, with a quarter of a second between the keys for a
 // coat. A call in the first half second is missed.
-fn check_win_by_heart(take game: Game) {
+pub fn check_win_by_heart(take game: Game) {
   moves = winning_moves(game)
   hooks = coats_served(game, moves)
   var served = 0, ticks_open = 0, ticks_away = 0, ticks_in_hand = 0
@@ -329,25 +322,6 @@ fn check_win_by_heart(take game: Game) {
   expect game.counter.drafts.count((_, draft) => draft.is_settled()) == 6
   expect game.counter.departures.count(departure => departure.mood == :content) == 14
   if game.summit.difficulty == :hard { expect game.counter.out_of_turn.size >= 3 }
-}
-
-test "with less patience, each of summits 0 to 49 is refused, or can be won on the real rail" {
-  set_time_limit(120s)
-  (difficulty, extra) = (each(Difficulty.all), each(-5, -10, -15, -20, -25))
-  games = List
-    .filled_by(50, seed => Game.with_patience(summit(u32(seed), difficulty, extra)))
-    .filter_map(game => game)
-  expect if extra >= -10 { games.size == 50 } else { games.size > 0 }
-  for game in games { check_win_by_heart(game) }
-}
-
-test "so is any other summit, with any patience" (
-  seed: u32,
-  difficulty: Difficulty,
-  extra: ExtraPatience,
-) {
-  set_time_limit(120s)
-  if Game.with_patience(summit(seed, difficulty, extra)) is some(game) { check_win_by_heart(game) }
 }
 
 type Step = grab | spin(Push) | offer(Place) | offer_to_all | call(Turn) | idle(seconds: u8)
@@ -401,22 +375,4 @@ test "a newcomer pays for their own first offer, and a second is free even with 
   game.run(22)
   for _ in 0..2 { game.check_offer(0, edit paid) }
   expect paid.size == 2
-}
-
-test "a summit that the search gives up on is dealt, if it's dealt with less patience" {
-  set_time_limit(120s)
-  (seed, least) = each((u32(123), -24), (u32(2346), -19))
-  refused = List
-    .filled_by(51, n => n - 25)
-    .filter(extra => Game.with_patience(summit(seed, :ordinary, extra)) is none)
-  expect refused == List.filled_by(least + 25, n => n - 25)
-}
-
-test "such a summit can be won on the real rail, though the win is two seconds further down" {
-  set_time_limit(120s)
-  (seed, difficulty, extra) =
-    each((u32(3217), Difficulty.ordinary, -16), (u32(549), Difficulty.hard, -18))
-  expect not is_win_found(summit(seed, difficulty, extra))
-    and not is_win_found(summit(seed, difficulty, extra - 1))
-  check_win_by_heart(Game.with_patience(summit(seed, difficulty, extra)) else panic("it's refused"))
 }

@@ -26,36 +26,12 @@ spec fn differs_only_in_patience(dealt: Game, game: Game, seconds: Int) -> Bool 
     and game.news == dealt.news
 }
 
-// One of the two imaginary attendants has played this evening through, and won it in full.
-spec fn has_been_won(game: Game) -> Bool {
-  rehearsal.succeeds_with(
-    game.counter,
-    if game.summit.difficulty == :hard { ticks.per_second / 2 } else { 0 },
-  )
-    or (search.find_win(game.counter, game.rail) is some(moves)
-      and search.is_won_by(game.counter, game.rail, moves))
-}
-
-// Or the second has won it by other moves, such as those for less patience.
-spec fn has_a_win(game: Game) -> Bool {
-  has_been_won(game)
-    or any moves: List<search.Move> { search.is_won_by(game.counter, game.rail, moves) }
-}
-
 // A change of patience gives everyone exactly that much more, and changes nothing else.
 pub proof fn patience_changes_nothing_else(summit: Summit) {
-  claim differs_only_in_patience(
-    Game.new(Summit { ..summit, extra_patience: 0 }),
-    Game.new(summit),
-    summit.extra_patience,
-  )
-}
-
-// A summit that's dealt with some patience is dealt with any more.
-pub proof fn more_patience_is_never_refused(summit: Summit, less: ExtraPatience) {
-  require less <= summit.extra_patience
-  claim if Game.with_patience(summit) returns none {
-    Game.with_patience(Summit { ..summit, extra_patience: less }) is none
+  claim if Game.new(Summit { ..summit, extra_patience: 0 }) returns usual {
+    if Game.new(summit) returns game {
+      differs_only_in_patience(usual, game, summit.extra_patience)
+    }
   }
 }
 

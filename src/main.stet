@@ -6,9 +6,9 @@ import io
 import screen_io { ScreenIo }
 import terminal
 import extra/term_ui as ui
-import ./game { Game, is_win_found }
-import ./summits { Difficulty, ExtraPatience, Summit }
+import ./summits { ExtraPatience, Summit }
 import ./treaty
+import ./vetting
 import ./view { App }
 
 // Fetch coats at a failed summit, and keep the right delegates waiting together.
@@ -36,32 +36,15 @@ fn run_on_screen(edit app: App) -> ui.Ending {
   ending
 }
 
-// Draws a number whose ordinary and hard summits can both be won, so that h works too. With the
-// least patience, about one in sixty will do, so it passes over any number whose win isn't found
-// at the first try.
-fn random_seed(extra: ExtraPatience) -> u32 {
-  loop {
-    seed = u32(Random.below(100_000))
-    if extra >= 0 { return seed }
-    if Difficulty.all.all(difficulty => is_win_found(Summit {
-      number: seed,
-      difficulty,
-      extra_patience: extra,
-    })) {
-      return seed
-    }
-  }
-}
-
 fn main() -> u8 {
   options = cli.read<Options>("cloakroom") catch e { return cli.report(e) }
   summit = Summit {
-    number: options.seed else random_seed(options.patience),
+    number: options.seed else vetting.random_number(options.patience),
     difficulty: if options.hard { :hard } else { :ordinary },
     extra_patience: options.patience,
   }
 
-  game = Game.with_patience(summit) else {
+  game = vetting.deal_or_refuse(summit) else {
     kind: LogLine = if summit.difficulty == :hard { "hard summit" } else { "summit" }
     return cli.report(
       cli.invalid(

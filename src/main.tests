@@ -3,6 +3,7 @@ import sockets { FakeSignals }
 import system { FakeEnv, FakeLog, FakeStdin, FakeStdout }
 import unix { FakeTerminal }
 import extra/tui
+import ./game { Game }
 import ./helpers { summit }
 import ./legibility
 
@@ -137,7 +138,7 @@ test "a random summit takes any patience, with or without h, and its heading dea
   Stdin.after(1s, if presses_h { "h\rqq" } else { "\rqq" })
   expect main() == 0
   chosen = summit(printed_number(), if is_hard != presses_h { :hard } else { :ordinary }, extra)
-  expect Game.with_patience(chosen) is not none
+  expect vetting.deal_or_refuse(chosen) is not none
   expect Stdout.out.ends_with("{blank_treaty(chosen)}\n")
 }
 

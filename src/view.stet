@@ -11,6 +11,7 @@ import ./stage
 import ./summits { Summit }
 import ./talk_view
 import ./ticks
+import ./vetting
 
 pub type Phase = briefing | playing | paused | closed
 
@@ -70,7 +71,7 @@ fn switch_difficulty(edit app: App) {
   if app.is_switch_refused { return }
 
   summit = Summit { ..app.game.summit, difficulty: app.game.summit.difficulty.other() }
-  other = app.set_aside.take() else Game.with_patience(summit)
+  other = app.set_aside.take() else vetting.deal_or_refuse(summit)
   if other is some(game) {
     app.set_aside = replace(edit app.game, game)
   } else {

@@ -298,7 +298,7 @@ test "so it does with any patience" (
   actions: List<Action>,
 ) {
   set_time_limit(120s)
-  game = Game.with_patience(summit(seed, difficulty, extra)) else return
+  game = vetting.deal_or_refuse(summit(seed, difficulty, extra)) else return
   check_actions(Player.of(game, :playing), actions)
 }
 
@@ -610,7 +610,7 @@ test "the screen shows in play whether the summit is hard" {
 
 fn at_opening_card(seed: u32, difficulty: Difficulty, extra: ExtraPatience) -> Player {
   Player.of(
-    Game.with_patience(summit(seed, difficulty, extra)) else panic("it's refused"),
+    vetting.deal_or_refuse(summit(seed, difficulty, extra)) else panic("it's refused"),
     :briefing,
   )
 }
