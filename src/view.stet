@@ -15,13 +15,15 @@ import ./vetting
 
 pub type Phase = briefing | playing | paused | closed
 
+// The summit that h would switch to. A deal or a refusal can take a moment to work out, so each is
+// kept, and a held key doesn't repeat it.
+pub type OtherSummit = untried | dealt(Game) | refused
+
 pub data App {
   game: Game,
   phase: Phase = :briefing,
   arrows: Arrows = Arrows.new(),
-  // The summit that h last switched away from.
-  set_aside: Game? = none,
-  is_switch_refused: Bool = false,
+  other_summit: OtherSummit = :untried,
 }
 
 // This runs again after every key or timer, so the state changes only inside a handler.
@@ -67,16 +69,16 @@ fn respond(edit app: App) {
 }
 
 fn switch_difficulty(edit app: App) {
-  // A deal or a refusal can take a moment to work out, so a held key mustn't repeat either.
-  if app.is_switch_refused { return }
-
-  summit = Summit { ..app.game.summit, difficulty: app.game.summit.difficulty.other() }
-  other = app.set_aside.take() else vetting.deal_or_refuse(summit)
-  if other is some(game) {
-    app.set_aside = replace(edit app.game, game)
-  } else {
-    app.is_switch_refused = true
+  if app.other_summit is :untried {
+    other = Summit { ..app.game.summit, difficulty: app.game.summit.difficulty.other() }
+    app.other_summit = if vetting.deal_or_refuse(other) is some(game) {
+      :dealt(game)
+    } else {
+      :refused
+    }
   }
+
+  if edit app.other_summit is :dealt(game) { swap(edit app.game, edit game) }
 }
 
 fn play(edit game: Game, edit arrows: Arrows) {
@@ -113,7 +115,7 @@ fn picture(app: App) -> Frame {
     :briefing => {
       cards.draw_briefing(edit frame, "Enter: open the cloakroom    q: quit")
       cards.draw_choice(edit frame, app.game.summit)
-      if app.is_switch_refused { cards.draw_refused_switch(edit frame, app.game.summit) }
+      if app.other_summit is :refused { cards.draw_refused_switch(edit frame, app.game.summit) }
     }
     :paused => cards.draw_briefing(
       edit frame,
