@@ -205,6 +205,10 @@ pub fn Counter.signatures(self) -> Size {
   @departures.count(departure => departure.mood == :content)
 }
 
+pub fn Counter.has_anyone_stormed_off(self) -> Bool {
+  @departures.any(departure => departure.mood == :angry)
+}
+
 pub fn Counter.progress(self, clause: Clause) -> Size { @drafts.get(clause)?.progress else 0 }
 
 pub fn Counter.is_settled(self, clause: Clause) -> Bool {

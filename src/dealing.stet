@@ -11,7 +11,7 @@ import ./rehearsal
 import ./summits { Difficulty }
 import ./ticks
 
-pub const clause_count = 6
+const clause_count = 6
 const min_calls_if_hard = 3
 const patience_in_seconds = [30, 40, 45, 50, 60, 70]
 
@@ -71,7 +71,7 @@ pub fn deal(edit rng: random.Rng, rail: Rail, difficulty: Difficulty = :ordinary
 fn is_fit(counter: Counter, difficulty: Difficulty) -> Bool {
   match difficulty {
     :ordinary => rehearsal.succeeds_with(counter)
-    :hard => jams.is_avoidable(counter.queue)
+    :hard => jams.may_clear_by_nearest_calls(counter.queue)
       and jams.is_certain(counter.queue, min_calls_if_hard - 1)
       and rehearsal.succeeds_with(counter, ticks_to_react(:hard))
   }

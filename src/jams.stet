@@ -49,9 +49,10 @@ pub fn first_safe_turn(queue: [Delegate]) -> Turn? {
   none
 }
 
-// Whether always calling that delegate, once the counter is full, gets the whole queue through. It
-// doesn't allow for anyone standing their ground, so it only rules queues out.
-pub fn is_avoidable(queue: [Delegate]) -> Bool {
+// Whether always calling that delegate, once the counter is full, gets the whole queue through.
+// True isn't a promise, since this doesn't allow for anyone standing their ground. And if it's
+// false, other calls may still avoid a jam.
+pub fn may_clear_by_nearest_calls(queue: [Delegate]) -> Bool {
   var waiting = copy queue[min(place_count, queue.size)..]
   while not is_jammed(waiting) {
     turn = first_safe_turn(waiting) else return waiting.is_empty()

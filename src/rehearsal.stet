@@ -13,7 +13,7 @@ const ticks_to_fetch = 5 * ticks.per_second
 pub fn succeeds_with(opening: Counter, ticks_to_react: Size = 0) -> Bool {
   var counter = copy opening
   while not counter.is_deserted() {
-    if counter.departures.size > counter.signatures() { return false }
+    if counter.has_anyone_stormed_off() { return false }
 
     place = next_to_leave(counter) else {
       _ = counter.tick()

@@ -118,7 +118,7 @@ fn Play.position(self) -> Position {
 
 // Somebody has stormed off, or is sure to before they can be rid of their half.
 fn is_hopeless(counter: Counter) -> Bool {
-  counter.departures.size > counter.signatures()
+  counter.has_anyone_stormed_off()
     or counter.queue.any(
       delegate => delegate.concession is not none and delegate.patience <= ticks_to_swap
     )
