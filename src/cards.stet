@@ -1,4 +1,4 @@
-// The cards that are shown while the clock is stopped.
+// Draws the cards that are shown while the clock is stopped, and the notices that stay up in play.
 import extra/tui { Frame, Style }
 import ./counter { Counter }
 import ./stage { bad, brass, faint, plain, put_box, put_centered, strong }
@@ -59,10 +59,6 @@ pub fn draw_refused_switch(edit frame: Frame, summit: Summit) {
   put_centered(edit frame, middle, 20, "Can't switch: {reason}.", bad)
 }
 
-pub fn draw_hard_sign(edit frame: Frame) {
-  frame.put(1, 21, " HARD SUMMIT ", Style { ..heading, reverse: true })
-}
-
 // This covers the deserted counter, and leaves the agenda and the rail in view.
 pub fn draw_closing(edit frame: Frame, counter: Counter) {
   put_box(edit frame, 0, 1, stage.width, 11, brass)
@@ -73,6 +69,11 @@ pub fn draw_closing(edit frame: Frame, counter: Counter) {
     ..strong,
     reverse: true,
   })
+}
+
+// This and the reminder of keys are drawn while the clock runs.
+pub fn draw_hard_sign(edit frame: Frame) {
+  frame.put(1, 21, " HARD SUMMIT ", Style { ..heading, reverse: true })
 }
 
 pub fn draw_key_reminder(edit frame: Frame) {

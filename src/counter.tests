@@ -238,7 +238,7 @@ test "a call before anyone has stepped up fills the first place" {
 
 type Move = call(Turn) | serve(Place) | idle(ticks: u8)
 
-// The ticket's rules for the queue, which go by name and not by position.
+// A plain model of the rules for calling out of turn, which goes by name and not by position.
 data QueueModel {
   dealt_seconds: Int,
   waiting: List<Country>,

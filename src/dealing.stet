@@ -1,5 +1,11 @@
 // Deals a summit: who is in the queue, with what ticket, what concession and how much
 // patience.
+//
+// Careful: a number has to deal the same summit in every version of the game, and what fixes that
+// summit is the order of the random draws, starting with the rail's in `Game.new`. Adding, removing
+// or reordering a draw changes every summit, even if its result is never used. So does reordering a
+// list that's drawn from, such as `Country.all`. A change to `is_fit`, or to the rehearsal, can
+// change which shuffle is kept. The fingerprints in the tests watch for this.
 import random
 import ./clauses { Clause, Concession }
 import ./coats { Hook, hook_count }
@@ -160,6 +166,8 @@ fn deal_concessions(
     dealt.push(half)
   }
 
+  // That order never jams, and a hard summit has to, so it's thrown away. It's still built first,
+  // since skipping its draws would change every hard summit.
   if difficulty == :hard { rng.shuffle(edit dealt) }
 
   // The rest come empty-handed, but not at either end, where they'd make no difference.

@@ -18,7 +18,7 @@ pub type Game {
   pub readonly rail: Rail,
   pub readonly motor: Motor,
   pub readonly counter: Counter,
-  // Those who have been wrongly offered a coat since the last grab, which is the one in hand.
+  // Those who have already paid for being wrongly offered the coat in hand. Each grab clears this.
   pub readonly offended: List<Country> = [],
   // The last thing that happened.
   pub readonly news: Event? = none,

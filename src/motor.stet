@@ -55,14 +55,16 @@ pub fn Motor.push(edit self, push: Push, is_held: Bool = false) {
     @destination() == ((old self).destination() + push.hooks).floor_mod(hook_count)
   }
 
-  // A held arrow never winds the rail up: it adds nothing, or leaves less than four pushes to go.
-  claim if is_held { @travel == old @travel or @travel / amount < 4 }
-
-  // It's dropped only if the rail still has three of its pushes to make, so the rail keeps turning.
+  // A held arrow is dropped exactly when the rail still has three of its pushes to make.
   claim if is_held {
     @travel
       == old @travel + if old @travel * amount.sign() >= 3 * amount.abs() { 0 } else { amount }
   }
+
+  // So it never winds the rail up: it adds nothing, or leaves less than four pushes to go. The
+  // claim above covers this, but restates the code, and would share a slip in it. This one names
+  // the harm.
+  claim if is_held { @travel == old @travel or @travel / amount < 4 }
 
   steps = push.hooks * steps_per_hook
   is_surplus = is_held and @travel / steps >= max_stored_repeats
