@@ -2,40 +2,30 @@ import codec
 import sha256
 import ./clauses { Clause }
 import ./counter { Delegate, Departure }
-import ./helpers { summit }
+import ./helpers { Action, hook_of, run, run_to_end, run_until, summit }
 import ./rehearsal
 import ./search
 import ./summits { Difficulty, ExtraPatience }
 import ./vetting
 
-fn Game.run(edit self, tick_count: Int) {
-  for _ in 0..tick_count { @tick() }
-}
-
 // Spins the short way round to the coat for this place and takes it, at four keys a second. Returns
 // the ticks that this took.
 fn Game.fetch_by_hand(edit self, place: Place) -> Int {
   delegate = @counter.at(place) else panic("nobody is there")
-  var elapsed = 0
-  for hook, coat in copy @rail.coats {
-    if not delegate.ticket.matches(hook, coat) or @rail.carried() == hook { continue }
-    var gap = (hook - @motor.hook() + 18).floor_mod(36) - 18
-    while gap != 0 {
-      push = best_push(gap)
-      @spin(push)
-      gap -= push.hooks
-      @run(5)
-      elapsed += 5
-    }
+  hook = hook_of(delegate.ticket, @rail)
+  if @rail.carried() == hook { return 0 }
 
-    while not @motor.is_still() {
-      @tick()
-      elapsed += 1
-    }
-
-    @grab()
+  var elapsed = 0, gap = (hook - @motor.hook() + 18).floor_mod(36) - 18
+  while gap != 0 {
+    push = best_push(gap)
+    @spin(push)
+    gap -= push.hooks
+    run(edit self, 5)
+    elapsed += 5
   }
 
+  elapsed += run_until(edit self, game => game.motor.is_still())
+  @grab()
   elapsed
 }
 
@@ -45,7 +35,7 @@ fn best_push(gap: Int) -> Push {
 
 fn opened() -> Game {
   var game = Game.new(summit(1))
-  game.run(21)
+  run(edit game, 21)
   game
 }
 
@@ -80,7 +70,7 @@ test "nothing comes of serving with empty hands, or serving an empty place" {
 
 test "whoever storms off leaves their coat on its hook" {
   var game = Game.new(summit(1))
-  while not game.counter.is_deserted() { game.tick() }
+  run_to_end(edit game)
   expect game.rail == Game.new(summit(1)).rail
 }
 
@@ -94,7 +84,7 @@ pub fn check_win_without_calling(take game: Game) {
 
     elapsed = game.fetch_by_hand(place)
     expect elapsed <= 60
-    game.run(100 - elapsed)
+    run(edit game, 100 - elapsed)
     while rehearsal.is_negotiating(game.counter, place) { game.tick() }
     if rehearsal.can_be_spared(game.counter, place) { game.serve(place) }
   }
@@ -157,17 +147,17 @@ pub fn check_win_by_calling(take game: Game) {
       continue
     }
 
-    game.run(10)
+    run(edit game, 10)
     elapsed = game.fetch_by_hand(place)
     expect elapsed <= 60
-    game.run(90 - elapsed)
+    run(edit game, 90 - elapsed)
     while rehearsal.is_negotiating(game.counter, place) { game.tick() }
     if not rehearsal.can_be_spared(game.counter, place) { continue }
 
-    game.run(10)
+    run(edit game, 10)
     game.serve(place)
     turn = jams.first_safe_turn(game.counter.queue) else continue
-    game.run(10)
+    run(edit game, 10)
     expect game.counter.queue.size <= 11
     game.call(turn)
   }
@@ -258,10 +248,7 @@ fn coats_served(game: Game, moves: [search.Move]) -> List<Hook> {
     match move {
       :serve(place) => {
         delegate = counter.at(place) else panic("nobody is there")
-        for hook, coat in game.rail.coats {
-          if delegate.ticket.matches(hook, coat) { hooks.push(hook) }
-        }
-
+        hooks.push(hook_of(delegate.ticket, game.rail))
         _ = counter.send_home(place)
       }
       :call(turn) => _ = counter.call(turn)
@@ -324,8 +311,6 @@ pub fn check_win_by_heart(take game: Game) {
   if game.summit.difficulty == :hard { expect game.counter.out_of_turn.size >= 3 }
 }
 
-type Step = grab | spin(Push) | offer(Place) | offer_to_all | call(Turn) | idle(seconds: u8)
-
 // `paid` has those who have already been offered the coat that's in hand.
 fn Game.check_offer(edit self, place: Place, edit paid: Set<Country>) {
   before = copy self
@@ -343,20 +328,20 @@ fn Game.check_offer(edit self, place: Place, edit paid: Set<Country>) {
 
 test "while a coat stays in hand, it costs each delegate 5 seconds once, whatever else happens" (
   seed: u32,
-  steps: List<Step>,
+  actions: List<Action>,
 ) {
   var game = Game.new(summit(seed)), paid = Set<Country>()
-  game.run(21)
+  run(edit game, 21)
   game.grab()
-  for step in steps {
+  for action in actions {
     in_hand = game.rail.carried()
-    match step {
+    match action {
       :grab => game.grab()
       :spin(push) => game.spin(push)
       :offer(place) => game.check_offer(place, edit paid)
       :offer_to_all => for place in 0..3 { game.check_offer(place, edit paid) }
       :call(turn) => game.call(turn)
-      :idle(seconds) => game.run(Int(seconds) % 40 * 20)
+      :idle(seconds) => run(edit game, Int(seconds) % 40 * 20)
     }
 
     if game.rail.carried() != in_hand { paid = Set() }
@@ -365,14 +350,14 @@ test "while a coat stays in hand, it costs each delegate 5 seconds once, whateve
 
 test "a newcomer pays for their own first offer, and a second is free even with seconds left" {
   var game = Game.new(summit(1815)), paid = Set<Country>()
-  game.run(21)
+  run(edit game, 21)
   game.grab()
   game.check_offer(0, edit paid)
-  while game.counter.at(0) is some(delegate) and delegate.patience > 1 { game.tick() }
+  _ = run_until(edit game, now => now.counter.at(0)?.patience == 1)
   game.check_offer(0, edit paid)
   expect game.counter.at(0)?.country == :upper_ulk
 
-  game.run(22)
+  run(edit game, 22)
   for _ in 0..2 { game.check_offer(0, edit paid) }
   expect paid.size == 2
 }

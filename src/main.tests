@@ -4,7 +4,7 @@ import system { FakeEnv, FakeLog, FakeStdin, FakeStdout }
 import unix { FakeTerminal }
 import extra/tui
 import ./game { Game }
-import ./helpers { summit }
+import ./helpers { dealt, run_to_end, summit }
 import ./legibility
 
 with Env = FakeEnv.new(),
@@ -30,7 +30,7 @@ test "there's no treaty if the cloakroom never opened" {
 }
 
 // The treaty of a cloakroom that's closed as soon as it opens.
-fn blank_treaty(chosen: Summit) -> Text { treaty.document(Game.new(chosen).counter, chosen) }
+fn blank_treaty(chosen: Summit) -> Text { treaty.document(dealt(chosen).counter, chosen) }
 
 test "--seed chooses the summit" {
   run_as_written()
@@ -88,7 +88,7 @@ test "an evening that runs to its end prints its treaty, after Enter" {
   Stdin.after(1s, "\r")
   Stdin.after(10m, "\r")
   var game = Game.new(summit(1))
-  while not game.counter.is_deserted() { game.tick() }
+  run_to_end(edit game)
   expect main() == 0 and Terminal.mode is :normal
   expect Stdout.out.ends_with("{treaty.document(game.counter, summit(1))}\n")
 }
@@ -138,7 +138,6 @@ test "a random summit takes any patience, with or without h, and its heading dea
   Stdin.after(1s, if presses_h { "h\rqq" } else { "\rqq" })
   expect main() == 0
   chosen = summit(printed_number(), if is_hard != presses_h { :hard } else { :ordinary }, extra)
-  expect vetting.deal_or_refuse(chosen) is not none
   expect Stdout.out.ends_with("{blank_treaty(chosen)}\n")
 }
 

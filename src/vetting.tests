@@ -1,13 +1,11 @@
 import ./game { check_win_by_calling, check_win_by_heart, check_win_without_calling }
-import ./helpers { summit }
+import ./helpers { dealt, summit }
 
 test "with more patience, any summit can still be won at 5 seconds a coat" (seed: u32) {
   set_time_limit(120s)
   extra = each(1, 25)
-  check_win_without_calling(
-    deal_or_refuse(summit(seed, :ordinary, extra)) else panic("it's refused")
-  )
-  check_win_by_calling(deal_or_refuse(summit(seed, :hard, extra)) else panic("it's refused"))
+  check_win_without_calling(dealt(summit(seed, :ordinary, extra)))
+  check_win_by_calling(dealt(summit(seed, :hard, extra)))
 }
 
 test "with less patience, each of summits 0 to 49 is refused, or can be won on the real rail" {
@@ -46,5 +44,5 @@ test "such a summit can be won on the real rail, though the win is two seconds f
     expect not finds_direct_win(Game.new(summit(seed, difficulty, tried)))
   }
 
-  check_win_by_heart(deal_or_refuse(summit(seed, difficulty, extra)) else panic("it's refused"))
+  check_win_by_heart(dealt(summit(seed, difficulty, extra)))
 }

@@ -1,6 +1,6 @@
 // A Session runs the view with no terminal.
 import ./counter { Departure, Place, Turn }
-import ./helpers { summit }
+import ./helpers { Action, hook_of, summit }
 import ./legibility
 import ./readout
 import ./summits { Difficulty, ExtraPatience }
@@ -280,8 +280,6 @@ test "the request for more room is light on dark, even where it's wrapped or cut
   expect legibility.first_flaw(player.frame()) == none
 }
 
-type Action = spin(Push) | grab | serve(Place) | call(Turn) | idle(seconds: u8)
-
 test "whatever is pressed, the screen shows the game and nobody's coat goes missing" (
   seed: u32,
   difficulty: Difficulty,
@@ -307,7 +305,8 @@ fn check_actions(take player: Player, actions: [Action]) {
     match action {
       :spin(push) => player.press([left, right, down, up][Int(push)])
       :grab => player.press(" ")
-      :serve(place) => player.press("{place + 1}")
+      :offer(place) => player.press("{place + 1}")
+      :offer_to_all => player.press("123")
       :call(turn) => player.press("asdf"[turn..turn + 1])
       :idle(seconds) => for _ in 0..Int(seconds) % 20 * ticks.per_second { player.app.game.tick() }
     }
@@ -319,9 +318,7 @@ fn check_actions(take player: Player, actions: [Action]) {
     (rail, counter) = (player.app.game.rail, player.app.game.counter)
     expect rail.whereabouts.count(place => place == :handed_over) == counter.signatures()
     for delegate in counter.queue + [0, 1, 2].filter_map(place => counter.at(place)) {
-      for hook, coat in rail.coats {
-        if delegate.ticket.matches(hook, coat) { expect rail.whereabouts[hook] != :handed_over }
-      }
+      expect rail.whereabouts[hook_of(delegate.ticket, rail)] != :handed_over
     }
   }
 }
