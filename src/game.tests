@@ -1,37 +1,11 @@
 import codec
 import sha256
+import ./attendant { check_unhurried_win, fetch }
 import ./clauses { Clause }
 import ./counter { Delegate, Departure }
-import ./helpers { Action, hook_of, run, run_to_end, run_until, summit }
-import ./rehearsal
-import ./search
+import ./helpers { Action, run, run_to_end, run_until, summit }
 import ./summits { Difficulty, ExtraPatience }
 import ./vetting
-
-// Spins the short way round to the coat for this place and takes it, at four keys a second. Returns
-// the ticks that this took.
-fn Game.fetch_by_hand(edit self, place: Place) -> Int {
-  delegate = @counter.at(place) else panic("nobody is there")
-  hook = hook_of(delegate.ticket, @rail)
-  if @rail.carried() == hook { return 0 }
-
-  var elapsed = 0, gap = (hook - @motor.hook() + 18).floor_mod(36) - 18
-  while gap != 0 {
-    push = best_push(gap)
-    @spin(push)
-    gap -= push.hooks
-    run(edit self, 5)
-    elapsed += 5
-  }
-
-  elapsed += run_until(edit self, game => game.motor.is_still())
-  @grab()
-  elapsed
-}
-
-fn best_push(gap: Int) -> Push {
-  Push.all.min_by(push => (gap - push.hooks).abs()) else panic("there are pushes")
-}
 
 fn opened() -> Game {
   var game = Game.new(summit(1))
@@ -41,7 +15,7 @@ fn opened() -> Game {
 
 test "the right coat sends a delegate home content" {
   var game = opened()
-  _ = game.fetch_by_hand(2)
+  _ = fetch(edit game, 2)
   game.serve(2)
   expect game.counter.at(2) is none and game.rail.carried() is none
   expect game.counter.departures.map(departure => departure.mood) == [:content]
@@ -49,7 +23,7 @@ test "the right coat sends a delegate home content" {
 
 test "the wrong coat is refused, and stays in hand" {
   var game = opened()
-  _ = game.fetch_by_hand(2)
+  _ = fetch(edit game, 2)
   before = copy game
   game.serve(0)
   expect game.rail == before.rail and game.news is some(:offended(_))
@@ -66,249 +40,6 @@ test "nothing comes of serving with empty hands, or serving an empty place" {
   before = copy early
   early.serve(0)
   expect early == before
-}
-
-test "whoever storms off leaves their coat on its hook" {
-  var game = Game.new(summit(1))
-  run_to_end(edit game)
-  expect game.rail == Game.new(summit(1)).rail
-}
-
-// Plays on the real rail, at 5 seconds a coat.
-pub fn check_win_without_calling(take game: Game) {
-  while not game.counter.is_deserted() {
-    place = rehearsal.next_to_leave(game.counter) else {
-      game.tick()
-      continue
-    }
-
-    elapsed = game.fetch_by_hand(place)
-    expect elapsed <= 60
-    run(edit game, 100 - elapsed)
-    while rehearsal.is_negotiating(game.counter, place) { game.tick() }
-    if rehearsal.can_be_spared(game.counter, place) { game.serve(place) }
-  }
-
-  expect game.counter.drafts.count((_, draft) => draft.is_settled()) == 6
-  expect game.counter.departures.count(departure => departure.mood == :content) == 14
-  expect game.rail.whereabouts.count(place => place == :handed_over) == 14
-}
-
-test "any summit can be won on the real rail, with two seconds to think about each coat" (
-  seed: u32,
-) {
-  check_win_without_calling(Game.new(summit(seed)))
-}
-
-test "brisk service gets everybody home, and settles nothing" (seed: u32) {
-  var game = Game.new(summit(seed)), place = 0
-  while not game.counter.is_deserted() {
-    if game.counter.at(place) is some(delegate) {
-      _ = game.fetch_by_hand(place)
-      game.serve(place)
-      expect game.counter.departures.last()
-        == Departure { country: delegate.country, mood: :content }
-    }
-
-    game.tick()
-    place = (place + 1) % 3
-  }
-
-  expect game.counter.departures.count(departure => departure.mood == :content) == 14
-  expect game.counter.agenda.all(clause => game.counter.is_lost(clause))
-}
-
-// Returns a short hash of all that a summit's number decides.
-fn fingerprint(seed: u32, difficulty: Difficulty = :ordinary) -> Text {
-  game = Game.new(summit(seed, difficulty))
-  var hash = sha256.Sha256.new()
-
-  // The hashes are older than this field.
-  queue = "{game.counter.queue}".replace(", times_passed: 0", "")
-  hash.add("{game.rail.coats} {game.counter.agenda} {queue}")
-  codec.hex(hash.digest()[..4])
-}
-
-test "each summit number deals the summit that it always has" {
-  expect [1, 42, 1815, 4294967295].map(seed => fingerprint(u32(seed)))
-    == ["7869bb47", "44248cc7", "6f2e0bcf", "fd43615c"]
-}
-
-test "each number deals the hard summit that it always has" {
-  expect [1, 42, 1815, 4294967295].map(seed => fingerprint(u32(seed), :hard))
-    == ["687f355f", "cc5d25b5", "3fee365b", "08c47b02"]
-}
-
-// Plays on the real rail. No key is pressed until half a second after the look that decides it.
-pub fn check_win_by_calling(take game: Game) {
-  while not game.counter.is_deserted() {
-    place = rehearsal.next_to_leave(game.counter) else {
-      game.tick()
-      continue
-    }
-
-    run(edit game, 10)
-    elapsed = game.fetch_by_hand(place)
-    expect elapsed <= 60
-    run(edit game, 90 - elapsed)
-    while rehearsal.is_negotiating(game.counter, place) { game.tick() }
-    if not rehearsal.can_be_spared(game.counter, place) { continue }
-
-    run(edit game, 10)
-    game.serve(place)
-    turn = jams.first_safe_turn(game.counter.queue) else continue
-    run(edit game, 10)
-    expect game.counter.queue.size <= 11
-    game.call(turn)
-  }
-
-  expect game.counter.drafts.count((_, draft) => draft.is_settled()) == 6
-  expect game.counter.departures.count(departure => departure.mood == :content) == 14
-  expect game.counter.out_of_turn.size >= 3
-}
-
-// Returns every order of stepping up with two or fewer out of turn, as positions in the dealt
-// queue.
-fn orders_with_two_calls() -> Set<List<Int>> {
-  var orders = Set.of([List.filled_by(14, position => position)])
-  for _ in 0..2 {
-    for order in orders.keys() {
-      for step in 0..14 {
-        if not order[step..].is_sorted() { continue }
-        for from in step + 1..min(step + 4, 14) {
-          var changed = copy order
-          changed.insert(step, changed.remove(from))
-          orders.add(changed)
-        }
-      }
-    }
-  }
-
-  orders
-}
-
-const cheap_orders = orders_with_two_calls().keys()
-
-// Whether three halves ever have stepped up while their partners are all still in the queue.
-fn comes_to_a_jam(counter: Counter, order: [Int]) -> Bool {
-  var unpartnered = Set<Clause>()
-  for position in order {
-    half = counter.queue[position].concession else continue
-    if unpartnered.has(half.clause) {
-      _ = unpartnered.swap_remove(half.clause)
-    } else {
-      unpartnered.add(half.clause)
-    }
-
-    if unpartnered.size == 3 { return true }
-  }
-
-  false
-}
-
-fn check_hard_summit(seed: u32) {
-  game = Game.new(summit(seed, :hard))
-  expect cheap_orders.all(order => comes_to_a_jam(game.counter, order))
-  check_win_by_calling(game)
-}
-
-test "hard summits 0 to 999 can be won by calling, and jam with two calls or fewer" {
-  set_time_limit(120s)
-  first = 50 * each(0..20)
-  for seed in first..first + 50 { check_hard_summit(u32(seed)) }
-}
-
-test "so can any other hard summit" (seed: u32) {
-  set_time_limit(120s)
-  check_hard_summit(seed)
-}
-
-test "extra patience changes every delegate's by the same amount, and nothing else" (
-  seed: u32,
-  difficulty: Difficulty,
-  extra: ExtraPatience,
-) {
-  set_time_limit(120s)
-  game = vetting.deal_or_refuse(summit(seed, difficulty, extra)) else {
-    expect extra < 0
-    return
-  }
-
-  restored = game.counter.queue.map(now => Delegate { ..now, patience: now.patience - 20 * extra })
-  expect game.summit == summit(seed, difficulty, extra)
-    and game.counter == Counter.new(game.counter.queue)
-  expect Game { ..game, summit: summit(seed, difficulty), counter: Counter.new(restored) }
-    == Game.new(summit(seed, difficulty))
-}
-
-// Returns the hook of each coat that these moves hand over, in order.
-fn coats_served(game: Game, moves: [search.Move]) -> List<Hook> {
-  var counter = copy game.counter, hooks = List<Hook>()
-  for move in moves {
-    match move {
-      :serve(place) => {
-        delegate = counter.at(place) else panic("nobody is there")
-        hooks.push(hook_of(delegate.ticket, game.rail))
-        _ = counter.send_home(place)
-      }
-      :call(turn) => _ = counter.call(turn)
-      :wait(tick_count) => for _ in 0..tick_count { _ = counter.tick() }
-    }
-  }
-
-  hooks
-}
-
-// Presses the next arrow or Space that it takes to get this coat in hand, if any.
-fn Game.work_toward(edit self, hook: Hook) {
-  destination = (@motor.position + @motor.travel) / motor.steps_per_hook
-  gap = (hook - destination + 18).floor_mod(36) - 18
-  if gap != 0 {
-    @spin(best_push(gap))
-  } else if @motor.is_still() and @rail.carried() is none {
-    @grab()
-  }
-}
-
-// Returns the search's moves for this evening, or else for the nearest with less patience.
-fn winning_moves(game: Game) -> List<search.Move> {
-  for extra in reverse -25..=game.summit.extra_patience {
-    hurried = Game.new(Summit { ..game.summit, extra_patience: extra })
-    if search.find_win(hurried.counter, game.rail) is some(moves) { return moves }
-  }
-
-  panic("no win was found")
-}
-
-// Plays the search's moves on the real rail, with a quarter of a second between the keys for a
-// coat. A call in the first half second is missed.
-pub fn check_win_by_heart(take game: Game) {
-  moves = winning_moves(game)
-  hooks = coats_served(game, moves)
-  var served = 0, ticks_open = 0, ticks_away = 0, ticks_in_hand = 0
-  for move in moves {
-    match move {
-      :serve(place) => {
-        expect ticks_in_hand >= 5
-        game.serve(place)
-        served += 1
-        ticks_away = 0
-        ticks_in_hand = 0
-      }
-      :call(turn) => if ticks_open >= 10 { game.call(turn) }
-      :wait(tick_count) => for _ in 0..tick_count {
-        game.tick()
-        ticks_open += 1
-        ticks_away += 1
-        if game.rail.carried() is not none { ticks_in_hand += 1 }
-        if ticks_away % 5 == 0 { game.work_toward(hooks[served]) }
-      }
-    }
-  }
-
-  expect game.counter.drafts.count((_, draft) => draft.is_settled()) == 6
-  expect game.counter.departures.count(departure => departure.mood == :content) == 14
-  if game.summit.difficulty == :hard { expect game.counter.out_of_turn.size >= 3 }
 }
 
 // `paid` has those who have already been offered the coat that's in hand.
@@ -360,4 +91,129 @@ test "a newcomer pays for their own first offer, and a second is free even with 
   run(edit game, 22)
   for _ in 0..2 { game.check_offer(0, edit paid) }
   expect paid.size == 2
+}
+
+test "whoever storms off leaves their coat on its hook" {
+  var game = Game.new(summit(1))
+  run_to_end(edit game)
+  expect game.rail == Game.new(summit(1)).rail
+}
+
+test "any ordinary summit can be won on the real rail, with two seconds to think about each coat" (
+  seed: u32,
+) {
+  check_unhurried_win(Game.new(summit(seed)))
+}
+
+test "brisk service gets everybody home, and settles nothing" (seed: u32) {
+  var game = Game.new(summit(seed)), place = 0
+  while not game.counter.is_deserted() {
+    if game.counter.at(place) is some(delegate) {
+      _ = fetch(edit game, place)
+      game.serve(place)
+      expect game.counter.departures.last()
+        == Departure { country: delegate.country, mood: :content }
+    }
+
+    game.tick()
+    place = (place + 1) % 3
+  }
+
+  expect game.counter.departures.count(departure => departure.mood == :content) == 14
+  expect game.counter.agenda.all(clause => game.counter.is_lost(clause))
+}
+
+// Returns a short hash of all that a summit's number decides.
+fn fingerprint(seed: u32, difficulty: Difficulty = :ordinary) -> Text {
+  game = Game.new(summit(seed, difficulty))
+  var hash = sha256.Sha256.new()
+
+  // The hashes are older than this field.
+  queue = "{game.counter.queue}".replace(", times_passed: 0", "")
+  hash.add("{game.rail.coats} {game.counter.agenda} {queue}")
+  codec.hex(hash.digest()[..4])
+}
+
+test "each summit number deals the summit that it always has" {
+  expect [1, 42, 1815, 4294967295].map(seed => fingerprint(u32(seed)))
+    == ["7869bb47", "44248cc7", "6f2e0bcf", "fd43615c"]
+}
+
+test "each number deals the hard summit that it always has" {
+  expect [1, 42, 1815, 4294967295].map(seed => fingerprint(u32(seed), :hard))
+    == ["687f355f", "cc5d25b5", "3fee365b", "08c47b02"]
+}
+
+// Returns every order of stepping up with two or fewer out of turn, as positions in the dealt
+// queue.
+fn orders_with_two_calls() -> Set<List<Int>> {
+  var orders = Set.of([List.filled_by(14, position => position)])
+  for _ in 0..2 {
+    for order in orders.keys() {
+      for step in 0..14 {
+        if not order[step..].is_sorted() { continue }
+        for from in step + 1..min(step + 4, 14) {
+          var changed = copy order
+          changed.insert(step, changed.remove(from))
+          orders.add(changed)
+        }
+      }
+    }
+  }
+
+  orders
+}
+
+const cheap_orders = orders_with_two_calls().keys()
+
+// Whether three halves ever have stepped up while their partners are all still in the queue.
+fn comes_to_a_jam(counter: Counter, order: [Int]) -> Bool {
+  var unpartnered = Set<Clause>()
+  for position in order {
+    half = counter.queue[position].concession else continue
+    if unpartnered.has(half.clause) {
+      _ = unpartnered.swap_remove(half.clause)
+    } else {
+      unpartnered.add(half.clause)
+    }
+
+    if unpartnered.size == 3 { return true }
+  }
+
+  false
+}
+
+fn check_hard_summit(seed: u32) {
+  game = Game.new(summit(seed, :hard))
+  expect cheap_orders.all(order => comes_to_a_jam(game.counter, order))
+  check_unhurried_win(game)
+}
+
+test "hard summits 0 to 999 can be won by calling, and jam with two calls or fewer" {
+  set_time_limit(120s)
+  first = 50 * each(0..20)
+  for seed in first..first + 50 { check_hard_summit(u32(seed)) }
+}
+
+test "any hard summit can be won by calling, and jams with two calls or fewer" (seed: u32) {
+  set_time_limit(120s)
+  check_hard_summit(seed)
+}
+
+test "extra patience changes every delegate's by the same amount, and nothing else" (
+  seed: u32,
+  difficulty: Difficulty,
+  extra: ExtraPatience,
+) {
+  set_time_limit(120s)
+  game = vetting.deal_or_refuse(summit(seed, difficulty, extra)) else {
+    expect extra < 0
+    return
+  }
+
+  restored = game.counter.queue.map(now => Delegate { ..now, patience: now.patience - 20 * extra })
+  expect game.summit == summit(seed, difficulty, extra)
+    and game.counter == Counter.new(game.counter.queue)
+  expect Game { ..game, summit: summit(seed, difficulty), counter: Counter.new(restored) }
+    == Game.new(summit(seed, difficulty))
 }

@@ -1,11 +1,10 @@
-import ./game { check_win_by_calling, check_win_by_heart, check_win_without_calling }
+import ./attendant { check_unhurried_win, check_win_by_heart }
 import ./helpers { dealt, summit }
 
 test "with more patience, any summit can still be won at 5 seconds a coat" (seed: u32) {
   set_time_limit(120s)
   extra = each(1, 25)
-  check_win_without_calling(dealt(summit(seed, :ordinary, extra)))
-  check_win_by_calling(dealt(summit(seed, :hard, extra)))
+  for difficulty in Difficulty.all { check_unhurried_win(dealt(summit(seed, difficulty, extra))) }
 }
 
 test "with less patience, each of summits 0 to 49 is refused, or can be won on the real rail" {
@@ -18,7 +17,7 @@ test "with less patience, each of summits 0 to 49 is refused, or can be won on t
   for game in games { check_win_by_heart(game) }
 }
 
-test "so is any other summit, with any patience" (
+test "any summit with any patience is refused, or can be won on the real rail" (
   seed: u32,
   difficulty: Difficulty,
   extra: ExtraPatience,
@@ -36,7 +35,7 @@ test "a summit that the search gives up on is dealt, if it's dealt with less pat
   expect refused == List.filled_by(least + 25, n => n - 25)
 }
 
-test "such a summit can be won on the real rail, though the win is two seconds further down" {
+test "a win that's borrowed from two seconds less patience wins on the real rail" {
   set_time_limit(120s)
   (seed, difficulty, extra) =
     each((u32(3217), Difficulty.ordinary, -16), (u32(549), Difficulty.hard, -18))
