@@ -1,5 +1,6 @@
-// Reads an 80 by 24 screen as a player would, and compares it with the game behind it.
-import ./counter { Counter, Delegate }
+// Reads an 80 by 24 screen as a player would, and compares it with the game behind it. The columns
+// of the queue, the counter and the rail are known only here.
+import ./counter { Counter, Delegate, Pair, Place }
 import ./game { Game }
 
 // Returns what's in some columns of a row, without the spaces around it.
@@ -7,6 +8,65 @@ pub fn cells(screen: Str, row: Size, from: Size, width: Size) -> Text {
   line = screen.lines()[row].pad_end(400).char_list()
   line[from..from + width].map(char => "{char}").join("").trim()
 }
+
+// Returns all that's said about each delegate in the queue, as one line of words.
+pub fn queue(screen: Str) -> List<Text> {
+  turns = List.filled_by(4, turn => {
+    lines = [1, 2, 3].map(row => cells(screen, row, 7 + 18 * turn, if row == 2 { 15 } else { 18 }))
+    "{lines.join(" ").trim()}"
+  })
+
+  turns.filter(words => not words.is_empty())
+}
+
+// All that's said about a delegate is by the digit that serves them.
+pub data ShownPlace {
+  digit: Text,
+  face: Text,
+  country: Text,
+  holding: Text,
+  seconds: Text,
+  bar: Text,
+  ticket: Text,
+}
+
+pub fn at(screen: Str, place: Place) -> ShownPlace {
+  left = 2 + 26 * place
+  ShownPlace {
+    digit: cells(screen, 11, left + 1, 3),
+    face: cells(screen, 9, left, 5),
+    country: cells(screen, 8, left + 7, 19),
+    holding: cells(screen, 9, left + 7, 19),
+    seconds: cells(screen, 10, left + 7, 3),
+    bar: cells(screen, 10, left + 11, 15),  // with the gap before the next place
+    ticket: cells(screen, 11, left + 4, 22).replace("▀", "").trim(),
+  }
+}
+
+pub data ShownHook { number: Text, looks: Text }
+
+// Reads the hook that's this many to the right of the pointer, while the rail is still.
+pub fn hook_at(screen: Str, offset: Int) -> ShownHook {
+  left = 37 + 9 * offset
+  ShownHook {
+    number: cells(screen, 14, left + 1, 4),
+    looks: "{cells(screen, 19, left, 6)} {cells(screen, 20, left, 6)}".trim(),
+  }
+}
+
+pub fn news(screen: Str) -> Text { cells(screen, 12, 0, 80) }
+
+// Returns the two lines inside the speech bubble, or none if there's no bubble.
+pub fn bubble(screen: Str) -> List<Text>? {
+  if screen.lines()[4].is_blank() { return none }
+  [5, 6].map(row => "{cells(screen, row, 0, 80).replace("│", "").trim()}")
+}
+
+// Returns what's over these neighbors, between their faces.
+pub fn above(screen: Str, pair: Pair) -> Text { cells(screen, 6, 4 + 26 * pair, 26) }
+
+// Returns a row of a card, without its border.
+pub fn card_line(screen: Str, row: Size) -> Text { cells(screen, row, 1, 78) }
 
 fn holding(counter: Counter, delegate: Delegate) -> Text {
   held = delegate.concession else return "nothing"
@@ -28,16 +88,6 @@ fn check_agenda(screen: Str, counter: Counter) {
 
     expect cells(screen, 0, 9 + 12 * index, 11) == "{mark} {clause.title}"
   }
-}
-
-// Returns all that's said about each delegate in the queue, as one line of words.
-pub fn queue(screen: Str) -> List<Text> {
-  turns = List.filled_by(4, turn => {
-    lines = [1, 2, 3].map(row => cells(screen, row, 7 + 18 * turn, if row == 2 { 15 } else { 18 }))
-    "{lines.join(" ").trim()}"
-  })
-
-  turns.filter(words => not words.is_empty())
 }
 
 fn check_queue(screen: Str, counter: Counter) {
@@ -62,30 +112,24 @@ fn check_queue(screen: Str, counter: Counter) {
     == if counter.queue.size > 4 { "+{counter.queue.size - 4}" } else { "" }
 }
 
-// All that's said about a delegate is by the digit that serves them.
 fn check_places(screen: Str, counter: Counter) {
   for place in 0..3 {
-    left = 2 + 26 * place
-    expect cells(screen, 11, left + 1, 3) == "{place + 1}"
-    shown = [
-      cells(screen, 8, left + 7, 19),
-      cells(screen, 9, left + 7, 19),
-      cells(screen, 10, left + 7, 3),
-      cells(screen, 11, left + 4, 22).replace("▀", "").trim(),
-    ]
+    shown = at(screen, place)
+    expect shown.digit == "{place + 1}"
+    words = [shown.country, shown.holding, shown.seconds, shown.ticket]
     if counter.at(place) is some(delegate) {
-      expect shown == [
+      expect words == [
         "{delegate.country.title}",
         holding(counter, delegate),
         seconds_left(delegate),
         "{delegate.ticket}",
       ]
 
-      // A cell is 5 seconds, and the last column is the gap before the next place.
+      // A cell is 5 seconds.
       filled = min(delegate.patience.ceil_div(100), 14)
-      expect cells(screen, 10, left + 11, 15) == "■".repeat(filled) + "·".repeat(14 - filled)
+      expect shown.bar == "■".repeat(filled) + "·".repeat(14 - filled)
     } else {
-      expect shown.all(text => text.is_empty())
+      expect words.all(text => text.is_empty())
     }
   }
 }
@@ -119,10 +163,10 @@ fn check_rail(screen: Str, game: Game) {
 
   for offset in -4..=4 {
     hook = (game.motor.hook() + offset).floor_mod(36)
-    left = 37 + 9 * offset
-    expect cells(screen, 14, left + 1, 4) == (hook + 1).zero_pad(2)
-    expect "{cells(screen, 19, left, 6)} {cells(screen, 20, left, 6)}"
-      == if game.rail.whereabouts[hook] == :on_hook { "{game.rail.coats[hook]}" } else { " " }
+    shown = hook_at(screen, offset)
+    expect shown.number == (hook + 1).zero_pad(2)
+    expect shown.looks
+      == if game.rail.whereabouts[hook] == :on_hook { "{game.rail.coats[hook]}" } else { "" }
   }
 }
 

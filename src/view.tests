@@ -56,7 +56,7 @@ fn Player.tap(edit self, keys: [Str], gap: Duration) {
 // Waits for the rail to stop, and returns the number that's at the pointer.
 fn Player.resting_number(edit self) -> Text {
   while not @app.game.motor.is_still() { @wait(ticks.length) }
-  at_pointer(@screen(), 14)
+  readout.hook_at(@screen(), 0).number
 }
 
 test "the arrows spin the rail" {
@@ -323,17 +323,10 @@ fn check_actions(take player: Player, actions: [Action]) {
   }
 }
 
-// Returns the word that's in line with the pointer, on this row of the screen.
-fn at_pointer(screen: Str, row: Size) -> Text {
-  cells = screen.lines()[row].char_list()[37..44]
-  cells.filter(char => char is 'a'..='z' | '0'..='9').map(char => "{char}").join("")
-}
-
 // Compares a ticket with the rail as a player would, from what's on the screen.
 fn looks_right(screen: Str, ticket: Str) -> Bool {
-  number = at_pointer(screen, 14)
-  description = "{at_pointer(screen, 19)} {at_pointer(screen, 20)}"
-  ticket == "No. {number}" or ticket == "No. {number[..1]}? {description}"
+  shown = readout.hook_at(screen, 0)
+  ticket == "No. {shown.number}" or ticket == "No. {shown.number[..1]}? {shown.looks}"
 }
 
 test "a player who reads the tickets and the rail is never told that it's the wrong coat" {
@@ -366,7 +359,7 @@ test "the screen shows the game all evening, and closes only when the last deleg
   expect player.screen().contains("Enter: print the treaty")
 }
 
-fn Player.news(edit self) -> Text { readout.cells(@screen(), 12, 0, 80) }
+fn Player.news(edit self) -> Text { readout.news(@screen()) }
 
 // Lets the game run until there's something new to report.
 fn Player.next_news(edit self) -> Text {
@@ -424,7 +417,7 @@ test "the closing card has the treaty's own title, tally and verdict" {
   expect treaty.settled_count(counter) > 0
   page = treaty.document(counter, summit(1)).lines().map(line => "{line.trim()}")
   screen = player.screen()
-  expect [3, 5, 7].map(row => readout.cells(screen, row, 1, 78))
+  expect [3, 5, 7].map(row => readout.card_line(screen, row))
     == [page[1], page[page.size - 3], page[page.size - 2]]
 }
 
@@ -437,13 +430,12 @@ fn summit_1815() -> Player {
 
 fn Player.queue(edit self) -> List<Text> { readout.queue(@screen()) }
 
+fn Player.look_at(edit self, place: Place) -> readout.ShownPlace { readout.at(@screen(), place) }
+
 // Returns who is at this place, with what patience and concession.
 fn Player.at(edit self, place: Place) -> Text {
-  screen = @screen()
-  cell = 9 + 26 * place
-  [(8, 19), (10, 3), (9, 19)]
-    .map(((row, width)) => readout.cells(screen, row, cell, width))
-    .join(" ")
+  shown = @look_at(place)
+  "{shown.country} {shown.seconds} {shown.holding}"
 }
 
 // Brings the hook with this number to the pointer.
@@ -618,23 +610,19 @@ fn Player.open(edit self) -> List<Text> {
   var arrivals = List<Text>()
   for place in 0..3 {
     while @app.game.counter.at(place) is none { @wait(ticks.length) }
-    arrivals.push(@at(place))
+    shown = @look_at(place)
+    arrivals.push("{shown.country} {shown.seconds}")
   }
 
-  arrivals.map(words => "{words.cut_text(" ◐").0.cut_text(" ◑").0.trim_suffix(" nothing")}")
-}
-
-fn Player.bar(edit self, place: Place) -> Int {
-  readout.cells(@screen(), 10, 13 + 26 * place, 15).count("■")
+  arrivals
 }
 
 test "more patience shows on the card, at the counter and in the queue, but no bar grows past full" {
   var player = at_opening_card(1815, :ordinary, 20)
   expect player.screen().contains("Chosen: ORDINARY summit 1815, patience +20 s    h: switch")
   expect player.open() == ["Upper Ulk 90s", "The Dithers 60s", "Drizzlemark 90s"]
-  expect [0, 1, 2].map(place => readout.cells(player.screen(), 11, 7 + 26 * place, 6))
-    == ["No. 18", "No. 01", "No. 05"]
-  expect player.bar(0) == 14 and player.bar(1) == 12
+  expect [0, 1, 2].map(place => player.look_at(place).ticket) == ["No. 18", "No. 01", "No. 05"]
+  expect [0, 1].map(place => player.look_at(place).bar.count("■")) == [14, 12]
   expect player.queue() == [
     "[a] Ennuy 60s ◑ Border",
     "[s] Outer Moot 70s nothing",
@@ -735,7 +723,7 @@ test "h doesn't switch to a summit that can't be won with this patience, and the
   expect not player.screen().contains("Can't switch")
   player.press(each("h", "hh"))
   expect player.app.game == game and legibility.first_flaw(player.frame()) == none
-  expect readout.cells(player.screen(), 20, 1, 78)
+  expect readout.card_line(player.screen(), 20)
     == "Can't switch: no way was found to win the {difficulty.other().name} one with this patience."
   player.press("\rp")
   expect player.screen().contains("Paused") and not player.screen().contains("Can't switch")
@@ -870,7 +858,7 @@ test "a delegate's face sours at 20, 10 and 5 seconds" {
     }
 
     expect player.at(1).starts_with("The Dithers {seconds}s")
-    expect readout.cells(player.screen(), 9, 28, 5) == face
+    expect player.look_at(1).face == face
     for _ in 0..ticks.per_second { player.app.game.tick() }
   }
 }
@@ -883,17 +871,17 @@ test "small talk is a remark, and then its reply" {
   )
   var player = Player.new(1815, :briefing)
   player.tap(["\r"], time)
-  expect [5, 6].map(row => "{readout.cells(player.screen(), row, 0, 80).replace("│", "").trim()}")
-    == said.map(line => "{line}")
+  expect readout.bubble(player.screen()) == said.map(line => "{line}")
 }
 
 test "neighbors with nothing to pass on murmur, but not across an empty place" {
   var player = Player.new(1815, :briefing)
   player.tap(["\r"], 20s)
-  expect readout.cells(player.screen(), 4, 0, 80) == ""
-  expect [0, 1].all(
-    pair => readout.cells(player.screen(), 6, 4 + 26 * pair, 26) == "( polite murmuring )"
-  )
+  expect readout.bubble(player.screen()) is none
+  for pair in 0..2 {
+    expect readout.above(player.screen(), pair) == "( polite murmuring )"
+  }
+
   player.wait(21s)
   expect player.news().starts_with("The Dithers storms off")
   expect not player.screen().contains("murmuring")
