@@ -1,66 +1,13 @@
-// A Session runs the view with no terminal.
-import ./counter { Departure, Place, Turn }
+import ./counter { Departure, Turn }
 import ./helpers { Action, hook_of, summit }
 import ./legibility
+import ./player { Player, arrow_for, down, escape, left, right, up }
 import ./readout
 import ./summits { Difficulty, ExtraPatience }
 import ./treaty
 
-const left = "\x1b[D"
-const right = "\x1b[C"
-const up = "\x1b[A"
-const down = "\x1b[B"
-
-type Player { app: App, session: ui.Session }
-
-fn Player.new(seed: u32, phase: Phase = :playing, difficulty: Difficulty = :ordinary) -> Player {
-  Player.of(Game.new(summit(seed, difficulty)), phase)
-}
-
-fn Player.of(take game: Game, phase: Phase) -> Player {
-  var player = Player { app: App { game, phase }, session: ui.Session.new((80, 24)) }
-  _ = player.screen()
-  player
-}
-
-fn Player.frame(edit self) -> Frame {
-  edit app = @app
-  @session.render((edit provider) => with ui.View = edit provider { show(edit app) })
-}
-
-fn Player.screen(edit self) -> Text { @frame().text() }
-
-fn Player.press(edit self, keys: Str) {
-  @session.send_keys(keys)
-  _ = @screen()
-}
-
-fn Player.wait(edit self, time: Duration) {
-  _ = @screen()
-  var remaining = time
-  while remaining > 0s {
-    step = min(remaining, @session.next_timeout() else remaining)
-    @session.advance(step)
-    _ = @screen()
-    remaining -= step
-  }
-}
-
-fn Player.tap(edit self, keys: [Str], gap: Duration) {
-  for key in keys {
-    @press(key)
-    @wait(gap)
-  }
-}
-
-// Waits for the rail to stop, and returns the number that's at the pointer.
-fn Player.resting_number(edit self) -> Text {
-  while not @app.game.motor.is_still() { @wait(ticks.length) }
-  readout.hook_at(@screen(), 0).number
-}
-
 test "the arrows spin the rail" {
-  var player = Player.new(1)
+  var player = Player(summit(1))
   expect player.screen().contains(" 36 ━━━━━ 01 ━━━━━ 02 ")
   player.press("{right}{up}{up}{left}{down}")
   player.wait(1s)
@@ -69,13 +16,13 @@ test "the arrows spin the rail" {
 }
 
 fn number_after(keys: [Str], gap: Duration) -> Text {
-  var player = Player.new(1)
+  var player = Player(summit(1))
   player.tap(keys, gap)
   player.resting_number()
 }
 
 test "a nudge straight after a shove fetches the right coat" {
-  var player = Player.new(1)
+  var player = Player(summit(1))
   player.tap([up, right], 80ms)
   expect player.resting_number() == "07"
   player.press(" ")
@@ -117,7 +64,7 @@ type Bursts = List<Burst> where it.size <= 8
 
 // Presses the arrows, and checks how far each press sends the rail.
 fn check_every_press(bursts: [Burst]) {
-  var player = Player.new(1), pressed = List<(Push, Int)>(), now_ms = 0
+  var player = Player(summit(1)), pressed = List<(Push, Int)>(), now_ms = 0
   for burst in bursts {
     for _ in 0..burst.count {
       player.spend(Duration.from_ms(burst.gap_ms), burst.interval)
@@ -128,7 +75,7 @@ fn check_every_press(bursts: [Burst]) {
         and [0, 1, 2].all(i => run[i].0 == burst.push and run[i + 1].1 - run[i].1 < 150)
 
       before = player.app.game.motor.travel
-      player.press([left, right, down, up][Int(burst.push)])
+      player.press(arrow_for(burst.push))
       steps = burst.push.hooks * 9
       is_far_ahead = before * steps.sign() >= 3 * steps.abs()
       expect player.app.game.motor.travel - before
@@ -149,20 +96,20 @@ test "presses are a held arrow only if they're less than 0.15 seconds apart" {
 }
 
 test "the rail stops soon after a held arrow is let go, if it repeats within 0.15 seconds" {
-  var player = Player.new(1)
+  var player = Player(summit(1))
   player.tap(List.filled(30, each(up, down)), each(30ms, 100ms, 140ms))
   player.wait(2s)
   expect player.app.game.motor.is_still()
 }
 
 test "Space stops the rail, however far it had to go" {
-  var player = Player.new(1)
+  var player = Player(summit(1))
   player.tap([up, right, up, right, up, " "], 0s)
   expect player.resting_number() == "01"
 }
 
 test "Space takes the coat at the pointer, and hangs it back" {
-  var player = Player.new(1)
+  var player = Player(summit(1))
   player.press(right)
   player.wait(1s)
   player.press(" ")
@@ -173,7 +120,7 @@ test "Space takes the coat at the pointer, and hangs it back" {
 }
 
 test "the counter shows who is waiting, with what ticket and for how long" {
-  var player = Player.new(1)
+  var player = Player(summit(1))
   player.wait(2s)
   for place in 0..3 {
     delegate = player.app.game.counter.at(place) else panic("nobody is there")
@@ -186,7 +133,7 @@ test "the counter shows who is waiting, with what ticket and for how long" {
 }
 
 test "a digit offers the coat in hand at that place" {
-  var player = Player.new(1)
+  var player = Player(summit(1))
   player.wait(2s)
   place = each(0..3)
   delegate = player.app.game.counter.at(place) else panic("nobody is there")
@@ -195,7 +142,7 @@ test "a digit offers the coat in hand at that place" {
 }
 
 test "the first three delegates talk, and settle a clause if they're left alone" {
-  var player = Player.new(1), seen = ""
+  var player = Player(summit(1)), seen = ""
   for _ in 0..20 {
     player.wait(1s)
     seen.add(player.screen())
@@ -208,7 +155,7 @@ test "the first three delegates talk, and settle a clause if they're left alone"
 }
 
 test "the clock doesn't start until the briefing is dismissed" {
-  var player = Player.new(1, :briefing)
+  var player = Player(summit(1), :briefing)
   player.wait(2s)
   expect player.screen().contains("open the cloakroom") and player.app.game == Game.new(summit(1))
   player.press(each("\r", " "))
@@ -217,7 +164,7 @@ test "the clock doesn't start until the briefing is dismissed" {
 }
 
 test "a pause stops everything, and hides the rail" {
-  var player = Player.new(1)
+  var player = Player(summit(1))
   player.wait(2s)
   before = copy player.app.game
   player.press(each("p", "q", "?"))
@@ -231,7 +178,7 @@ test "a pause stops everything, and hides the rail" {
 }
 
 test "the game waits while the window is too small" {
-  var player = Player.new(1)
+  var player = Player(summit(1))
   player.session.resize(each((79, 24), (80, 23)))
   expect player.screen().contains("Enlarge the window")
   player.wait(2s)
@@ -242,8 +189,8 @@ test "the game waits while the window is too small" {
 }
 
 test "when the last delegate has gone, the result stays up until Enter" {
-  var player = Player.new(1)
-  while not player.app.game.counter.is_deserted() { player.app.game.tick() }
+  var player = Player(summit(1))
+  player.skip_to_end()
   expect player.screen().contains("0 of 14 signatures")
   player.press(" 123")
   expect not player.session.has_quit()
@@ -261,8 +208,8 @@ test "every screen is light on dark, at any size and at any time" (
   rows: Rows,
 ) {
   set_time_limit(120s)
-  var player = Player.new(seed)
-  for _ in 0..Int(seconds) * ticks.per_second { player.app.game.tick() }
+  var player = Player(summit(seed))
+  player.skip(Int(seconds))
 
   // Most of the sizes that are drawn are too small, so each is tried as a margin too.
   for size in [(columns, rows), (79 + columns, 23 + rows)] {
@@ -275,7 +222,7 @@ test "every screen is light on dark, at any size and at any time" (
 }
 
 test "the request for more room is light on dark, even where it's wrapped or cut short" {
-  var player = Player.new(1)
+  var player = Player(summit(1))
   player.session.resize(each((1, 1), (12, 3), (40, 10), (79, 24), (200, 23)))
   expect legibility.first_flaw(player.frame()) == none
 }
@@ -286,29 +233,29 @@ test "whatever is pressed, the screen shows the game and nobody's coat goes miss
   actions: List<Action>,
 ) {
   set_time_limit(120s)
-  check_actions(Player.new(seed, :playing, difficulty), actions)
+  check_actions(Player(summit(seed, difficulty)), actions)
 }
 
-test "so it does with any patience" (
+test "with any patience, the screen shows the game and nobody's coat goes missing" (
   seed: u32,
   difficulty: Difficulty,
   extra: ExtraPatience,
   actions: List<Action>,
 ) {
   set_time_limit(120s)
-  game = vetting.deal_or_refuse(summit(seed, difficulty, extra)) else return
-  check_actions(Player.of(game, :playing), actions)
+  chosen = summit(seed, difficulty, extra)
+  if vetting.deal_or_refuse(chosen) is not none { check_actions(Player(chosen), actions) }
 }
 
 fn check_actions(take player: Player, actions: [Action]) {
   for action in actions {
     match action {
-      :spin(push) => player.press([left, right, down, up][Int(push)])
+      :spin(push) => player.press(arrow_for(push))
       :grab => player.press(" ")
       :offer(place) => player.press("{place + 1}")
       :offer_to_all => player.press("123")
       :call(turn) => player.press("asdf"[turn..turn + 1])
-      :idle(seconds) => for _ in 0..Int(seconds) % 20 * ticks.per_second { player.app.game.tick() }
+      :idle(seconds) => player.skip(Int(seconds) % 20)
     }
 
     player.wait(150ms)
@@ -330,7 +277,7 @@ fn looks_right(screen: Str, ticket: Str) -> Bool {
 }
 
 test "a player who reads the tickets and the rail is never told that it's the wrong coat" {
-  var player = Player.new(1), smudged = 0
+  var player = Player(summit(1)), smudged = 0
   player.wait(2s)
   for _ in 0..8 {
     delegate = player.app.game.counter.at(1) else panic("nobody is there")
@@ -350,35 +297,27 @@ test "a player who reads the tickets and the rail is never told that it's the wr
 
 test "the screen shows the game all evening, and closes only when the last delegate has gone" {
   set_time_limit(120s)
-  var player = Player.new(each(u32(1), u32(42)))
+  var player = Player(summit(each(u32(1), u32(42))))
   while not player.app.game.counter.is_deserted() {
     readout.check(player.screen(), player.app.game)
-    for _ in 0..3 * ticks.per_second { player.app.game.tick() }
+    player.skip(seconds: 3)
   }
 
   expect player.screen().contains("Enter: print the treaty")
 }
 
-fn Player.news(edit self) -> Text { readout.news(@screen()) }
-
-// Lets the game run until there's something new to report.
-fn Player.next_news(edit self) -> Text {
-  before = @app.game.news
-  while @app.game.news == before and not @app.game.counter.is_deserted() { @app.game.tick() }
-  @news()
-}
-
 test "the news reports swaps, handshakes and walkouts as they happen" {
-  var player = Player.new(1)
+  var player = Player(summit(1))
   expect player.news() == ""
-  expect player.next_news() == "Outer Moot and Lower Ulk have swapped what they hold."
-  expect player.next_news() == "A handshake! The Apology clause is settled."
-  expect player.next_news() == "Outer Moot storms off with half of the Herring clause. It is lost!"
-  expect player.next_news() == "Lower Ulk storms off into the rain without a coat!"
+  expect player.skip_to_news() == "Outer Moot and Lower Ulk have swapped what they hold."
+  expect player.skip_to_news() == "A handshake! The Apology clause is settled."
+  expect player.skip_to_news()
+    == "Outer Moot storms off with half of the Herring clause. It is lost!"
+  expect player.skip_to_news() == "Lower Ulk storms off into the rain without a coat!"
 }
 
 test "the news says when a delegate who's served takes a half home" {
-  var player = Player.new(1)
+  var player = Player(summit(1))
   player.wait(2s)
   player.tap([right, right, right], 300ms)
   player.press(" 1")
@@ -386,7 +325,7 @@ test "the news says when a delegate who's served takes a half home" {
 }
 
 test "the news says when a wrong coat is the last straw" {
-  var player = Player.new(1)
+  var player = Player(summit(1))
   player.wait(2s)
   player.press(" 1 ".repeat(7))
   expect player.news() == `"That is not my coat," says Outer Moot, icily.`
@@ -395,7 +334,7 @@ test "the news says when a wrong coat is the last straw" {
 }
 
 test "a second of the player's time costs a second of patience, whatever is being pressed" {
-  var player = Player.new(1)
+  var player = Player(summit(1))
   player.wait(2s)
   before = player.app.game.counter.at(0)?.patience else panic("nobody is there")
   player.tap(List.filled(100, each(right, " ", "1", "x")), 30ms)
@@ -403,7 +342,7 @@ test "a second of the player's time costs a second of patience, whatever is bein
 }
 
 test "q quits from a window that's too small, as it says" {
-  var player = Player.new(1, each(Phase.all))
+  var player = Player(summit(1), each(Phase.all))
   player.session.resize(each((40, 10), (60, 20)))
   expect player.screen().contains("Enlarge") and not player.session.has_quit()
   player.press(each("q", "Q"))
@@ -411,8 +350,8 @@ test "q quits from a window that's too small, as it says" {
 }
 
 test "the closing card has the treaty's own title, tally and verdict" {
-  var player = Player.new(1)
-  while not player.app.game.counter.is_deserted() { player.app.game.tick() }
+  var player = Player(summit(1))
+  player.skip_to_end()
   counter = player.app.game.counter
   expect treaty.settled_count(counter) > 0
   page = treaty.document(counter, summit(1)).lines().map(line => "{line.trim()}")
@@ -421,58 +360,9 @@ test "the closing card has the treaty's own title, tally and verdict" {
     == [page[1], page[page.size - 3], page[page.size - 2]]
 }
 
-// Starts summit 1815, and waits for the first three to step up.
-fn summit_1815() -> Player {
-  var player = Player.new(1815)
-  player.wait(1100ms)
-  player
-}
-
-fn Player.queue(edit self) -> List<Text> { readout.queue(@screen()) }
-
-fn Player.look_at(edit self, place: Place) -> readout.ShownPlace { readout.at(@screen(), place) }
-
-// Returns who is at this place, with what patience and concession.
-fn Player.at(edit self, place: Place) -> Text {
-  shown = @look_at(place)
-  "{shown.country} {shown.seconds} {shown.holding}"
-}
-
-// Brings the hook with this number to the pointer.
-fn Player.spin_to(edit self, number: Int) {
-  gap = number - 1 - @app.game.motor.hook()
-  (shove, nudge) = if gap < 0 { (down, left) } else { (up, right) }
-  @tap(List.filled(gap.abs() / 5, shove) + List.filled(gap.abs() % 5, nudge), 150ms)
-  expect @resting_number() == number.zero_pad(2)
-}
-
-fn Player.wait_for_clocks(edit self) {
-  while not @app.game.counter.is_settled(:clocks) { @app.game.tick() }
-}
-
-fn Player.wait_for_newcomer(edit self, place: Place) {
-  while @app.game.counter.at(place) is not none { @app.game.tick() }
-  while @app.game.counter.at(place) is none { @app.game.tick() }
-}
-
-// Hands over the coat with this number, and waits for the place to be filled again.
-fn Player.serve(edit self, number: Int, place: Place) {
-  @wait_for_clocks()
-  @spin_to(number)
-  @press(" {place + 1}")
-  expect @app.game.counter.at(place) is none
-  @wait_for_newcomer(place)
-}
-
-fn Player.treaty_so_far(edit self) -> Text {
-  @press("qq")
-  expect @session.has_quit()
-  game = @app.game
-  treaty.document(game.counter, game.summit)
-}
-
 test "two calls pass over the first two twice, and then they stand their ground" {
-  var player = summit_1815()
+  var player = Player(summit(1815))
+  player.wait_for_first_three()
   player.press("d")
   expect player.queue() == [
     "[a] Ennuy 40s ◑ Border",
@@ -481,6 +371,7 @@ test "two calls pass over the first two twice, and then they stand their ground"
     "[f] Grudgistan 45s ◑ Goose",
   ]
 
+  player.skip_until_settled(:clocks)
   player.serve(1, 1)
   expect player.at(1) == "Quibbland 60s ◐ Border"
   expect player.queue() == [
@@ -519,17 +410,15 @@ test "two calls pass over the first two twice, and then they stand their ground"
     )
 }
 
-fn Player.called(edit self) -> List<Text> {
-  @queue().filter(words => words.contains("CALLED")).map(words => "{words[..3]}")
-}
-
 test "a later call replaces an earlier one, a cancels it, and a pause takes none" {
-  var player = summit_1815()
+  var player = Player(summit(1815))
+  player.wait_for_first_three()
   for (key, called) in [("f", "[f]"), ("s", "[s]"), ("s", "[s]"), ("a", ""), ("pdp", "")] {
     player.press(key)
     expect player.called().join(" ") == called
   }
 
+  player.skip_until_settled(:clocks)
   player.serve(1, 1)
   expect player.at(1).starts_with("Ennuy 40s")
     and player.queue()[0].starts_with("[a] Outer Moot 50s")
@@ -537,45 +426,40 @@ test "a later call replaces an earlier one, a cancels it, and a pause takes none
   expect not player.treaty_so_far().contains("Called")
 }
 
-// Returns the name and patience of each of the first three in the queue.
-fn Player.queue_head(self) -> List<Text> {
-  @app.game.counter.queue[..3].map(
-    delegate => "{delegate.country.title} {F64(delegate.patience) / 20.0}"
-  )
-}
-
 test "if two places are ready at once, the called delegate takes the left one" {
-  var player = summit_1815()
+  var player = Player(summit(1815))
+  player.wait_for_first_three()
   player.press("f")
-  player.wait_for_clocks()
+  player.skip_until_settled(:clocks)
   player.spin_to(5)
   player.press(" ")
   player.spin_to(1)
   player.press("3 2")
-  player.wait_for_newcomer(1)
+  player.skip_to_newcomer(1)
   expect player.at(1).starts_with("Grudgistan 45s") and player.at(2).starts_with("Ennuy 35s")
   expect player.queue_head() == ["Outer Moot 45", "Quibbland 55", "Haggleburg 50"]
 }
 
 test "a call stands through a pause, and until somebody storms off" {
-  var player = summit_1815()
+  var player = Player(summit(1815))
+  player.wait_for_first_three()
   player.press("fpp")
-  for _ in 0..39 * ticks.per_second { player.app.game.tick() }
+  player.skip(seconds: 39)
   expect player.called() == ["[f]"] and player.at(1).starts_with("The Dithers 1s")
-  player.wait_for_newcomer(1)
+  player.skip_to_newcomer(1)
   expect player.at(1).starts_with("Grudgistan 45s") and player.called().is_empty()
   expect player.queue_head() == ["Ennuy 35", "Outer Moot 45", "Quibbland 55"]
 }
 
 test "the briefing, a pause and the reminder of keys explain calling and its price" {
-  var player = Player.new(1, each(:briefing, :paused, :playing))
+  var player = Player(summit(1), each(:briefing, :paused, :playing))
   screen = player.screen()
   expect screen.contains("a s d f") and screen.contains("passed over")
   expect screen.contains("loses 5") and screen.contains("twice")
 }
 
 test "h switches between the two summits of a number, and the opening card says which" {
-  var player = Player.new(1815, :briefing)
+  var player = Player(summit(1815), :briefing)
   expect player.screen().contains("Chosen: ORDINARY summit 1815    h: switch to hard")
   player.press("h")
   expect player.screen().contains("Chosen: HARD summit 1815    h: switch to ordinary")
@@ -585,7 +469,7 @@ test "h switches between the two summits of a number, and the opening card says 
 }
 
 test "h does nothing once the cloakroom has opened" {
-  var player = Player.new(1815, each(:playing, :paused, :closed), each(Difficulty.all))
+  var player = Player(summit(1815, each(Difficulty.all)), each(:playing, :paused, :closed))
   (game, screen) = (copy player.app.game, player.screen())
   player.press("h")
   expect player.app.game == game and player.screen() == screen and not screen.contains("h: switch")
@@ -593,32 +477,12 @@ test "h does nothing once the cloakroom has opened" {
 
 test "the screen shows in play whether the summit is hard" {
   difficulty = each(Difficulty.all)
-  var player = Player.new(1815, :playing, difficulty)
+  var player = Player(summit(1815, difficulty))
   expect player.screen().contains("HARD SUMMIT") == (difficulty == :hard)
 }
 
-fn at_opening_card(seed: u32, difficulty: Difficulty, extra: ExtraPatience) -> Player {
-  Player.of(
-    vetting.deal_or_refuse(summit(seed, difficulty, extra)) else panic("it's refused"),
-    :briefing,
-  )
-}
-
-// Opens the cloakroom, and returns the name and seconds of each of the first three as they step up.
-fn Player.open(edit self) -> List<Text> {
-  @press("\r")
-  var arrivals = List<Text>()
-  for place in 0..3 {
-    while @app.game.counter.at(place) is none { @wait(ticks.length) }
-    shown = @look_at(place)
-    arrivals.push("{shown.country} {shown.seconds}")
-  }
-
-  arrivals
-}
-
 test "more patience shows on the card, at the counter and in the queue, but no bar grows past full" {
-  var player = at_opening_card(1815, :ordinary, 20)
+  var player = Player(summit(1815, :ordinary, 20), :briefing)
   expect player.screen().contains("Chosen: ORDINARY summit 1815, patience +20 s    h: switch")
   expect player.open() == ["Upper Ulk 90s", "The Dithers 60s", "Drizzlemark 90s"]
   expect [0, 1, 2].map(place => player.look_at(place).ticket) == ["No. 18", "No. 01", "No. 05"]
@@ -634,35 +498,31 @@ test "more patience shows on the card, at the counter and in the queue, but no b
 test "with more patience, talks take as long and the first walkout comes later" {
   (extra, walkout, heading) =
     each((20, 60, "  Summit No. 1815, patience +20 s\n"), (0, 40, "  Summit No. 1815\n"))
-  var player = at_opening_card(1815, :ordinary, extra), tick_count = 0, clocks_at = 0
+  var player = Player(summit(1815, :ordinary, extra), :briefing)
   player.press("\r")
-  while player.app.game.counter.departures.is_empty() {
-    if not player.app.game.counter.is_settled(:clocks) { clocks_at += 1 }
-    player.app.game.tick()
-    tick_count += 1
-  }
-
-  expect clocks_at == 21 + 8 * 20 and tick_count == 11 + walkout * 20
+  to_handshake = player.skip_until(counter => counter.is_settled(:clocks))
+  to_walkout = to_handshake + player.skip_until(counter => not counter.departures.is_empty())
+  expect to_handshake == 21 + 8 * 20 and to_walkout == 11 + walkout * 20
   expect player.news().starts_with("The Dithers storms off")
   expect player.treaty_so_far().contains(heading)
 }
 
 test "with more patience, a wrong coat and being passed over still cost 5 seconds" {
-  var player = at_opening_card(1815, :ordinary, 20)
+  var player = Player(summit(1815, :ordinary, 20), :briefing)
   _ = player.open()
-  player.wait_for_clocks()
+  player.skip_until_settled(:clocks)
   expect player.at(0).starts_with("Upper Ulk 81s")
   player.press(" 1")
   expect player.at(0).starts_with("Upper Ulk 76s")
   player.press("d2")
-  player.wait_for_newcomer(1)
+  player.skip_to_newcomer(1)
   expect player.at(1) == "Quibbland 80s ◐ Border"
   expect player.queue()[..2]
     == ["[a] Ennuy 55s ◑ Border passed ×1", "[s] Outer Moot 65s nothing passed ×1"]
 }
 
 test "less patience shows in a hard summit, and on its treaty" {
-  var player = at_opening_card(1, :hard, -10)
+  var player = Player(summit(1, :hard, -10), :briefing)
   expect player.screen().contains("Chosen: HARD summit 1, patience -10 s    h: switch")
   expect player.open() == ["Lower Ulk 60s", "Outer Moot 35s", "Ennuy 30s"]
   for turn, words in ["Quibbland 60s", "Upper Ulk 60s", "Costa Bravado 30s", "Vostrania 60s"] {
@@ -673,7 +533,9 @@ test "less patience shows in a hard summit, and on its treaty" {
 }
 
 test "a patience of 0 shows the same screens as ever" {
-  var player = at_opening_card(1815, :ordinary, 0), usual = Player.new(1815, :briefing)
+  var player = Player(summit(1815, :ordinary, 0), :briefing)
+  var usual = Player(summit(1815), :briefing)
+  usual.app.game = Game.new(summit(1815))  // as it is before it's vetted
   expect player.app.game == usual.app.game
   for keys in ["", "\r", "d", "p"] {
     player.tap([keys], 1s)
@@ -684,17 +546,17 @@ test "a patience of 0 shows the same screens as ever" {
 }
 
 test "the longest number and its patience fit on the opening card" {
-  var player = at_opening_card(4294967295, each(Difficulty.all), 25)
+  var player = Player(summit(4294967295, each(Difficulty.all), 25), :briefing)
   line = player.screen().lines()[21]
   expect line.starts_with("│ ") and line.ends_with(" │") and line.contains("patience +25 s")
 }
 
 test "someone with 5 seconds left in the queue stands their ground, and the news says why" {
-  var player = at_opening_card(10, :ordinary, -20)
+  var player = Player(summit(10, :ordinary, -20), :briefing)
   _ = player.open()
   expect player.queue()[0].starts_with("[a] Vostrania 10s")
   player.press("s")
-  player.wait_for_newcomer(2)
+  player.skip_to_newcomer(2)
   queue = player.queue()
   expect queue[0].starts_with("[a] Vostrania 5s") and queue[0].ends_with("passed ×1")
   expect queue[1..].all(words => not words.starts_with("["))
@@ -708,7 +570,7 @@ test "h keeps the patience" {
     ("h", "HARD", "Vostrania 45s, Snubia 55s, Haggleburg 55s"),
     ("hh", "ORDINARY", "Lower Ulk 25s, Costa Bravado 40s, Vostrania 55s"),
   )
-  var player = at_opening_card(42, :ordinary, -5)
+  var player = Player(summit(42, :ordinary, -5), :briefing)
   player.press(keys)
   expect player.screen().contains("Chosen: {chosen} summit 42, patience -5 s")
   expect player.open().join(", ") == arrivals
@@ -716,7 +578,7 @@ test "h keeps the patience" {
 
 test "h doesn't switch to a summit that can't be won with this patience, and the card says so" {
   (seed, difficulty) = each((u32(2), Difficulty.ordinary), (u32(1), Difficulty.hard))
-  var player = at_opening_card(seed, difficulty, -25)
+  var player = Player(summit(seed, difficulty, -25), :briefing)
   game = copy player.app.game
   other = Game.new(summit(seed, difficulty.other())).counter.queue
   expect other.any(delegate => delegate.patience == 30 * 20 and delegate.concession is not none)
@@ -730,15 +592,10 @@ test "h doesn't switch to a summit that can't be won with this patience, and the
 }
 
 test "what a delegate holds stays in its column when their seconds are a single digit" {
-  var player = at_opening_card(4293917745, :ordinary, -21)
+  var player = Player(summit(4293917745, :ordinary, -21), :briefing)
   player.tap(["\r", " "], 150ms)
   expect player.queue()[1] == "[s] Costa Bravado 9s  ◑ Navy"
   readout.check(player.screen(), player.app.game)
-}
-
-// Returns the ticks of patience that each of the three at the counter has left.
-fn Player.patience(self) -> List<Int> {
-  [0, 1, 2].map(place => @app.game.counter.at(place)?.patience else panic("nobody is there"))
 }
 
 // Taps the keys, and returns the seconds that this cost at each place, beyond the time that it
@@ -752,7 +609,8 @@ fn Player.cost_of(edit self, keys: [Str], gap: Duration = 0s) -> List<F64> {
 }
 
 test "a held digit is one wrong coat, and offering that coat again is free" {
-  var player = summit_1815()
+  var player = Player(summit(1815))
+  player.wait_for_first_three()
   player.press(" ")
   expect player.cost_of(List.filled(80, "1"), 25ms) == [5.0, 0.0, 0.0]
   expect player.at(0).starts_with("Upper Ulk") and player.screen().contains("In hand: No. 01")
@@ -770,7 +628,8 @@ test "a held digit is one wrong coat, and offering that coat again is free" {
 }
 
 test "hanging a coat back, or taking another, starts afresh" {
-  var player = summit_1815()
+  var player = Player(summit(1815))
+  player.wait_for_first_three()
   expect player.cost_of([" ", "1"]) == [5.0, 0.0, 0.0]
   expect player.cost_of([" ", " ", "1"]) == [5.0, 0.0, 0.0]
   player.spin_to(2)
@@ -779,7 +638,7 @@ test "hanging a coat back, or taking another, starts afresh" {
 }
 
 test "capitals switch the summit, call, cancel, pause and quit" {
-  var player = Player.new(1815, :briefing)
+  var player = Player(summit(1815), :briefing)
   player.press("H")
   expect player.screen().contains("Chosen: HARD summit 1815")
   player.press("H")
@@ -803,30 +662,32 @@ test "capitals switch the summit, call, cancel, pause and quit" {
   expect player.session.has_quit()
 }
 
+fn Player.outcome(self) -> (Phase, Difficulty, Turn, Bool) {
+  (@app.phase, @app.game.summit.difficulty, @app.game.counter.called, @session.has_quit())
+}
+
+// A call is standing, so that there's one to cancel.
+fn type_letter(edit player: Player, letter: Str, window: (Int, Int)) {
+  player.app.game.call(1)
+  player.session.resize(window)
+  player.press(letter)
+}
+
 test "every capital does what its small letter does, on every screen" {
   set_time_limit(120s)
   (phase, size) = (each(Phase.all), each((80, 24), (60, 20)))
   for letter in "abcdefghijklmnopqrstuvwxyz".chars {
-    // A call is standing, so that there's one to cancel.
-    var game = Game.new(summit(1815))
-    game.call(1)
-    var small = Player.of(game, phase), capital = Player.of(game, phase)
-    small.session.resize(size)
-    capital.session.resize(size)
-    small.press("{letter}")
-    capital.press("{letter}".upper_ascii())
+    var small = Player(summit(1815), phase), capital = Player(summit(1815), phase)
+    type_letter(edit small, "{letter}", size)
+    type_letter(edit capital, "{letter}".upper_ascii(), size)
     expect (letter, capital.outcome()) == (letter, small.outcome())
     expect capital.app.game == small.app.game and capital.screen() == small.screen()
   }
 }
 
-fn Player.outcome(self) -> (Phase, Difficulty, Turn, Bool) {
-  (@app.phase, @app.game.summit.difficulty, @app.game.counter.called, @session.has_quit())
-}
-
 test "a call can be made at once, and one after half a second is in time for the second place" {
   (delay, place) = each((0ms, 0), (500ms, 1), (549ms, 1))
-  var player = Player.new(1815, :briefing)
+  var player = Player(summit(1815), :briefing)
   player.tap(["\r"], delay)
   player.tap(["f"], 1100ms)
   expect player.at(place).starts_with(if place == 0 { "Ennuy" } else { "Outer Moot" })
@@ -834,20 +695,20 @@ test "a call can be made at once, and one after half a second is in time for the
 
 test "a summit that's won only by the moves for less patience has the patience that was chosen" {
   set_time_limit(120s)
-  var player = at_opening_card(123, :ordinary, -22)
+  var player = Player(summit(123, :ordinary, -22), :briefing)
   expect player.open() == ["The Dithers 48s", "San Tedio 48s", "Haggleburg 18s"]
 }
 
-test "h switches to such a summit too, and doesn't search again when it's held" {
+test "h switches to a summit whose win is borrowed, and doesn't search again when it's held" {
   set_time_limit(120s)
-  var player = at_opening_card(2346, :hard, -17)
+  var player = Player(summit(2346, :hard, -17), :briefing)
   player.press("h".repeat(each(1, 501)))
   expect player.screen().contains("Chosen: ORDINARY summit 2346, patience -17 s")
   expect player.open() == ["Vostrania 53s", "Drizzlemark 28s", "Snubia 28s"]
 }
 
 test "a delegate's face sours at 20, 10 and 5 seconds" {
-  var player = Player.new(1815, :briefing)
+  var player = Player(summit(1815), :briefing)
   player.tap(["\r"], 1s)
   for seconds in reverse 1..=40 {
     face = match seconds {
@@ -859,7 +720,7 @@ test "a delegate's face sours at 20, 10 and 5 seconds" {
 
     expect player.at(1).starts_with("The Dithers {seconds}s")
     expect player.look_at(1).face == face
-    for _ in 0..ticks.per_second { player.app.game.tick() }
+    player.skip(seconds: 1)
   }
 }
 
@@ -869,13 +730,13 @@ test "small talk is a remark, and then its reply" {
     (11s, [`"Did you try the salmon?"`, `"I vetoed it."`]),
     (16s, [`"How is your president?"`, `"Which one?"`]),
   )
-  var player = Player.new(1815, :briefing)
+  var player = Player(summit(1815), :briefing)
   player.tap(["\r"], time)
   expect readout.bubble(player.screen()) == said.map(line => "{line}")
 }
 
 test "neighbors with nothing to pass on murmur, but not across an empty place" {
-  var player = Player.new(1815, :briefing)
+  var player = Player(summit(1815), :briefing)
   player.tap(["\r"], 20s)
   expect readout.bubble(player.screen()) is none
   for pair in 0..2 {
@@ -888,12 +749,12 @@ test "neighbors with nothing to pass on murmur, but not across an empty place" {
 }
 
 test "the closing card stays up through Space, 1, p and Esc, and one q ends the game" {
-  var player = Player.new(1815)
-  while not player.app.game.counter.is_deserted() { player.app.game.tick() }
+  var player = Player(summit(1815))
+  player.skip_to_end()
   card = player.screen()
   expect card.contains("THE CLOAKROOM MEMORANDUM")
   expect card.contains("1 of 6 clauses settled, 0 of 14 signatures.")
-  for key in [" ", "1", "p", "\x1b"] {
+  for key in [" ", "1", "p", escape] {
     player.tap([key], 1s)
     expect player.screen() == card and not player.session.has_quit()
   }
@@ -903,18 +764,19 @@ test "the closing card stays up through Space, 1, p and Esc, and one q ends the 
 }
 
 test "the news says when a delegate who's served just goes home" {
-  var player = summit_1815()
-  player.wait_for_clocks()
+  var player = Player(summit(1815))
+  player.wait_for_first_three()
+  player.skip_until_settled(:clocks)
   player.press(" 2")
   expect player.news() == "The Dithers buttons up and goes home."
 }
 
 test "Esc opens, pauses and goes on, ? only pauses, and Space goes on without taking a coat" {
-  var player = Player.new(1815, :briefing)
+  var player = Player(summit(1815), :briefing)
   for (key, is_paused) in [
-    ("\x1b", false),
-    ("\x1b", true),
-    ("\x1b", false),
+    (escape, false),
+    (escape, true),
+    (escape, false),
     ("?", true),
     ("?", true),
     (" ", false),
@@ -926,7 +788,7 @@ test "Esc opens, pauses and goes on, ? only pauses, and Space goes on without ta
 }
 
 test "the opening card is centered in a larger window" {
-  var player = Player.new(1815, :briefing)
+  var player = Player(summit(1815), :briefing)
   player.session.resize((120, 40))
   expect readout.cells(player.screen(), 8, 20, 1) == "╭"
   expect readout.cells(player.screen(), 31, 99, 1) == "╯"
