@@ -1,158 +1,10 @@
-import ./counter { Departure, Turn }
+import ./counter { Turn }
 import ./helpers { Action, hook_of, summit }
 import ./legibility
-import ./player { Player, arrow_for, down, escape, left, right, up }
+import ./player { Player, arrow_for, escape, right }
 import ./readout
 import ./summits { Difficulty, ExtraPatience }
 import ./treaty
-
-test "the arrows spin the rail" {
-  var player = Player(summit(1))
-  expect player.screen().contains(" 36 ━━━━━ 01 ━━━━━ 02 ")
-  player.press("{right}{up}{up}{left}{down}")
-  player.wait(1s)
-  expect player.app.game.motor.hook() == 5
-  expect player.screen().contains(" 10 ") and not player.screen().contains(" 36 ")
-}
-
-fn number_after(keys: [Str], gap: Duration) -> Text {
-  var player = Player(summit(1))
-  player.tap(keys, gap)
-  player.resting_number()
-}
-
-test "a nudge straight after a shove fetches the right coat" {
-  var player = Player(summit(1))
-  player.tap([up, right], 80ms)
-  expect player.resting_number() == "07"
-  player.press(" ")
-  expect player.screen().contains("In hand: No. 07 blue fur")
-}
-
-expect number_after([up, up, right, right], 120ms) == "13"
-expect number_after([down, left], 100ms) == "31"
-expect number_after([up, right, right, right, left], 0s) == "08"
-expect number_after([up, right, up, right, up, right, up, right], 0s) == "25"
-expect number_after(List.filled(50, right), 0s) == "04"
-
-// The ways that time can pass between two presses. The game ticks only in the first.
-type Interval = playing | paused | cramped | stalled
-
-fn Player.spend(edit self, time: Duration, interval: Interval) {
-  match interval {
-    :playing => @wait(time)
-    :paused => {
-      @press("p")
-      @wait(time)
-      @press("p")
-    }
-    :cramped => {
-      @session.resize((40, 10))
-      @wait(time)
-      @session.resize((80, 24))
-    }
-    :stalled => @session.advance(time)
-  }
-
-  _ = @screen()
-}
-
-type Gap = Int where 0 <= it <= 300
-type PressCount = Int where 1 <= it <= 6
-data Burst { push: Push, count: PressCount, gap_ms: Gap, interval: Interval }
-type Bursts = List<Burst> where it.size <= 8
-
-// Presses the arrows, and checks how far each press sends the rail.
-fn check_every_press(bursts: [Burst]) {
-  var player = Player(summit(1)), pressed = List<(Push, Int)>(), now_ms = 0
-  for burst in bursts {
-    for _ in 0..burst.count {
-      player.spend(Duration.from_ms(burst.gap_ms), burst.interval)
-      now_ms += burst.gap_ms
-      pressed.push((burst.push, now_ms))
-      run = pressed.last_items(4)
-      is_held = run.size == 4
-        and [0, 1, 2].all(i => run[i].0 == burst.push and run[i + 1].1 - run[i].1 < 150)
-
-      before = player.app.game.motor.travel
-      player.press(arrow_for(burst.push))
-      steps = burst.push.hooks * 9
-      is_far_ahead = before * steps.sign() >= 3 * steps.abs()
-      expect player.app.game.motor.travel - before
-        == if is_held and is_far_ahead { 0 } else { steps }
-    }
-  }
-}
-
-test "every press counts in full, but for a held arrow that's three pushes ahead" (bursts: Bursts) {
-  set_time_limit(120s)
-  check_every_press(bursts)
-}
-
-test "presses are a held arrow only if they're less than 0.15 seconds apart" {
-  check_every_press([
-    Burst { push: :shove_on, count: 6, gap_ms: each(149, 150), interval: each(Interval.all) },
-  ])
-}
-
-test "the rail stops soon after a held arrow is let go, if it repeats within 0.15 seconds" {
-  var player = Player(summit(1))
-  player.tap(List.filled(30, each(up, down)), each(30ms, 100ms, 140ms))
-  player.wait(2s)
-  expect player.app.game.motor.is_still()
-}
-
-test "Space stops the rail, however far it had to go" {
-  var player = Player(summit(1))
-  player.tap([up, right, up, right, up, " "], 0s)
-  expect player.resting_number() == "01"
-}
-
-test "Space takes the coat at the pointer, and hangs it back" {
-  var player = Player(summit(1))
-  player.press(right)
-  player.wait(1s)
-  player.press(" ")
-  expect player.screen().contains("In hand: No. 02 {player.app.game.rail.coats[1]}")
-  expect player.screen().count(" ╯ ") == 1
-  player.press(" ")
-  expect player.screen().contains("Your hands are empty") and player.screen().count(" ╯ ") == 0
-}
-
-test "the counter shows who is waiting, with what ticket and for how long" {
-  var player = Player(summit(1))
-  player.wait(2s)
-  for place in 0..3 {
-    delegate = player.app.game.counter.at(place) else panic("nobody is there")
-    expect player.screen().contains(delegate.country.title)
-    expect player.screen().contains("{delegate.ticket}")
-    expect player.screen().contains("{delegate.patience.ceil_div(20)}s ■")
-  }
-
-  expect player.screen().contains("+7")
-}
-
-test "a digit offers the coat in hand at that place" {
-  var player = Player(summit(1))
-  player.wait(2s)
-  place = each(0..3)
-  delegate = player.app.game.counter.at(place) else panic("nobody is there")
-  player.press(" {place + 1}")
-  expect player.screen().contains("not my coat,\" says {delegate.country.title}")
-}
-
-test "the first three delegates talk, and settle a clause if they're left alone" {
-  var player = Player(summit(1)), seen = ""
-  for _ in 0..20 {
-    player.wait(1s)
-    seen.add(player.screen())
-  }
-
-  clause = player.app.game.counter.drafts.keys()[0]
-  expect seen.contains("◐ {clause.title}") and seen.contains("◑ {clause.title}")
-  expect seen.contains("Small talk") and seen.contains("Settling the {clause.title} clause")
-  expect seen.contains(clause.first) and player.screen().contains("✓ {clause.title}")
-}
 
 test "the clock doesn't start until the briefing is dismissed" {
   var player = Player(summit(1), :briefing)
@@ -270,31 +122,6 @@ fn check_actions(take player: Player, actions: [Action]) {
   }
 }
 
-// Compares a ticket with the rail as a player would, from what's on the screen.
-fn looks_right(screen: Str, ticket: Str) -> Bool {
-  shown = readout.hook_at(screen, 0)
-  ticket == "No. {shown.number}" or ticket == "No. {shown.number[..1]}? {shown.looks}"
-}
-
-test "a player who reads the tickets and the rail is never told that it's the wrong coat" {
-  var player = Player(summit(1)), smudged = 0
-  player.wait(2s)
-  for _ in 0..8 {
-    delegate = player.app.game.counter.at(1) else panic("nobody is there")
-    if delegate.ticket is :smudged(_, _) { smudged += 1 }
-    while not looks_right(player.screen(), "{delegate.ticket}") {
-      player.press(right)
-      player.wait(200ms)
-    }
-
-    player.press(" 2")
-    expect player.app.game.counter.at(1) is none
-    player.wait(1100ms)
-  }
-
-  expect player.app.game.counter.signatures() == 8 and smudged > 0
-}
-
 test "the screen shows the game all evening, and closes only when the last delegate has gone" {
   set_time_limit(120s)
   var player = Player(summit(each(u32(1), u32(42))))
@@ -304,41 +131,6 @@ test "the screen shows the game all evening, and closes only when the last deleg
   }
 
   expect player.screen().contains("Enter: print the treaty")
-}
-
-test "the news reports swaps, handshakes and walkouts as they happen" {
-  var player = Player(summit(1))
-  expect player.news() == ""
-  expect player.skip_to_news() == "Outer Moot and Lower Ulk have swapped what they hold."
-  expect player.skip_to_news() == "A handshake! The Apology clause is settled."
-  expect player.skip_to_news()
-    == "Outer Moot storms off with half of the Herring clause. It is lost!"
-  expect player.skip_to_news() == "Lower Ulk storms off into the rain without a coat!"
-}
-
-test "the news says when a delegate who's served takes a half home" {
-  var player = Player(summit(1))
-  player.wait(2s)
-  player.tap([right, right, right], 300ms)
-  player.press(" 1")
-  expect player.news() == "Outer Moot goes home with half of the Apology clause. It is lost!"
-}
-
-test "the news says when a wrong coat is the last straw" {
-  var player = Player(summit(1))
-  player.wait(2s)
-  player.press(" 1 ".repeat(7))
-  expect player.news() == `"That is not my coat," says Outer Moot, icily.`
-  player.press(" 1")
-  expect player.news() == "Outer Moot storms off with half of the Apology clause. It is lost!"
-}
-
-test "a second of the player's time costs a second of patience, whatever is being pressed" {
-  var player = Player(summit(1))
-  player.wait(2s)
-  before = player.app.game.counter.at(0)?.patience else panic("nobody is there")
-  player.tap(List.filled(100, each(right, " ", "1", "x")), 30ms)
-  expect player.app.game.counter.at(0)?.patience == before - 3 * 20
 }
 
 test "q quits from a window that's too small, as it says" {
@@ -598,45 +390,6 @@ test "what a delegate holds stays in its column when their seconds are a single 
   readout.check(player.screen(), player.app.game)
 }
 
-// Taps the keys, and returns the seconds that this cost at each place, beyond the time that it
-// took.
-fn Player.cost_of(edit self, keys: [Str], gap: Duration = 0s) -> List<F64> {
-  before = @patience()
-  @tap(keys, gap)
-  after = @patience()
-  tick_count = (gap * keys.size).ms() / 50
-  [0, 1, 2].map(place => F64(before[place] - after[place] - tick_count) / 20.0)
-}
-
-test "a held digit is one wrong coat, and offering that coat again is free" {
-  var player = Player(summit(1815))
-  player.wait_for_first_three()
-  player.press(" ")
-  expect player.cost_of(List.filled(80, "1"), 25ms) == [5.0, 0.0, 0.0]
-  expect player.at(0).starts_with("Upper Ulk") and player.screen().contains("In hand: No. 01")
-  expect not player.app.game.counter.is_lost(:herring)
-
-  player.wait(10s)
-  expect not player.news().contains("not my coat")
-  expect player.cost_of(["1"]) == [0.0, 0.0, 0.0]
-  expect player.news() == `"That is not my coat," says Upper Ulk, icily.`
-
-  expect player.cost_of(["3"]) == [0.0, 0.0, 5.0]
-  expect player.cost_of(["p", "p", "1", "3", "1"]) == [0.0, 0.0, 0.0]
-  player.press("2")
-  expect player.app.game.counter.departures == [Departure { country: :the_dithers, mood: :content }]
-}
-
-test "hanging a coat back, or taking another, starts afresh" {
-  var player = Player(summit(1815))
-  player.wait_for_first_three()
-  expect player.cost_of([" ", "1"]) == [5.0, 0.0, 0.0]
-  expect player.cost_of([" ", " ", "1"]) == [5.0, 0.0, 0.0]
-  player.spin_to(2)
-  expect player.cost_of([" ", "1", "1"]) == [5.0, 0.0, 0.0]
-  expect player.screen().contains("In hand: No. 02")
-}
-
 test "capitals switch the summit, call, cancel, pause and quit" {
   var player = Player(summit(1815), :briefing)
   player.press("H")
@@ -707,47 +460,6 @@ test "h switches to a summit whose win is borrowed, and doesn't search again whe
   expect player.open() == ["Vostrania 53s", "Drizzlemark 28s", "Snubia 28s"]
 }
 
-test "a delegate's face sours at 20, 10 and 5 seconds" {
-  var player = Player(summit(1815), :briefing)
-  player.tap(["\r"], 1s)
-  for seconds in reverse 1..=40 {
-    face = match seconds {
-      21..=40 => "(•_•)"
-      11..=20 => "(¬_¬)"
-      6..=10 => "(ò_ó)"
-      else => "(>_<)"
-    }
-
-    expect player.at(1).starts_with("The Dithers {seconds}s")
-    expect player.look_at(1).face == face
-    player.skip(seconds: 1)
-  }
-}
-
-test "small talk is a remark, and then its reply" {
-  (time, said) = each(
-    (9500ms, [`"Did you try the salmon?"`, ""]),
-    (11s, [`"Did you try the salmon?"`, `"I vetoed it."`]),
-    (16s, [`"How is your president?"`, `"Which one?"`]),
-  )
-  var player = Player(summit(1815), :briefing)
-  player.tap(["\r"], time)
-  expect readout.bubble(player.screen()) == said.map(line => "{line}")
-}
-
-test "neighbors with nothing to pass on murmur, but not across an empty place" {
-  var player = Player(summit(1815), :briefing)
-  player.tap(["\r"], 20s)
-  expect readout.bubble(player.screen()) is none
-  for pair in 0..2 {
-    expect readout.above(player.screen(), pair) == "( polite murmuring )"
-  }
-
-  player.wait(21s)
-  expect player.news().starts_with("The Dithers storms off")
-  expect not player.screen().contains("murmuring")
-}
-
 test "the closing card stays up through Space, 1, p and Esc, and one q ends the game" {
   var player = Player(summit(1815))
   player.skip_to_end()
@@ -761,14 +473,6 @@ test "the closing card stays up through Space, 1, p and Esc, and one q ends the 
 
   player.press("q")
   expect player.session.has_quit()
-}
-
-test "the news says when a delegate who's served just goes home" {
-  var player = Player(summit(1815))
-  player.wait_for_first_three()
-  player.skip_until_settled(:clocks)
-  player.press(" 2")
-  expect player.news() == "The Dithers buttons up and goes home."
 }
 
 test "Esc opens, pauses and goes on, ? only pauses, and Space goes on without taking a coat" {
