@@ -1,10 +1,24 @@
+// Moving between the cards and the game, the window's size, and Caps Lock. The view's other tests
+// are in the view_*.tests files, by subject, and the helpers that they share are in player.tests.
 import ./counter { Turn }
-import ./helpers { Action, hook_of, summit }
-import ./legibility
-import ./player { Player, arrow_for, escape, right }
+import ./helpers { summit }
+import ./player { Player, escape, right }
 import ./readout
-import ./summits { Difficulty, ExtraPatience }
+import ./summits { Difficulty }
 import ./treaty
+
+fn Player.outcome(self) -> (Phase, Difficulty, Turn, Bool) {
+  (@app.phase, @app.game.summit.difficulty, @app.game.counter.called, @session.has_quit())
+}
+
+// A call is standing, so that there's one to cancel.
+fn type_letter(edit player: Player, letter: Str, window: (Int, Int)) {
+  player.app.game.call(1)
+  player.session.resize(window)
+  player.press(letter)
+}
+
+// Opening and pausing
 
 test "the clock doesn't start until the briefing is dismissed" {
   var player = Player(summit(1), :briefing)
@@ -29,16 +43,23 @@ test "a pause stops everything, and hides the rail" {
   expect player.app.game != before
 }
 
-test "the game waits while the window is too small" {
-  var player = Player(summit(1))
-  player.session.resize(each((79, 24), (80, 23)))
-  expect player.screen().contains("Enlarge the window")
-  player.wait(2s)
-  expect player.app.game == Game.new(summit(1))
-  player.session.resize((120, 40))
-  player.wait(2s)
-  expect player.app.game.counter.at(2) is not none and player.screen().contains(" 01 ")
+test "Esc opens, pauses and goes on, ? only pauses, and Space goes on without taking a coat" {
+  var player = Player(summit(1815), :briefing)
+  for (key, is_paused) in [
+    (escape, false),
+    (escape, true),
+    (escape, false),
+    ("?", true),
+    ("?", true),
+    (" ", false),
+  ] {
+    player.press(key)
+    expect player.screen().contains("Paused") == is_paused
+    expect player.screen().contains("Your hands are empty") == not is_paused
+  }
 }
+
+// The closing card
 
 test "when the last delegate has gone, the result stays up until Enter" {
   var player = Player(summit(1))
@@ -50,94 +71,18 @@ test "when the last delegate has gone, the result stays up until Enter" {
   expect player.session.has_quit()
 }
 
-type Columns = Int where 1 <= it <= 160
-type Rows = Int where 1 <= it <= 60
-
-test "every screen is light on dark, at any size and at any time" (
-  seed: u32,
-  seconds: u8,
-  columns: Columns,
-  rows: Rows,
-) {
-  set_time_limit(120s)
-  var player = Player(summit(seed))
-  player.skip(Int(seconds))
-
-  // Most of the sizes that are drawn are too small, so each is tried as a margin too.
-  for size in [(columns, rows), (79 + columns, 23 + rows)] {
-    player.session.resize(size)
-    for phase in Phase.all {
-      player.app.phase = phase
-      expect legibility.first_flaw(player.frame()) == none
-    }
-  }
-}
-
-test "the request for more room is light on dark, even where it's wrapped or cut short" {
-  var player = Player(summit(1))
-  player.session.resize(each((1, 1), (12, 3), (40, 10), (79, 24), (200, 23)))
-  expect legibility.first_flaw(player.frame()) == none
-}
-
-test "whatever is pressed, the screen shows the game and nobody's coat goes missing" (
-  seed: u32,
-  difficulty: Difficulty,
-  actions: List<Action>,
-) {
-  set_time_limit(120s)
-  check_actions(Player(summit(seed, difficulty)), actions)
-}
-
-test "with any patience, the screen shows the game and nobody's coat goes missing" (
-  seed: u32,
-  difficulty: Difficulty,
-  extra: ExtraPatience,
-  actions: List<Action>,
-) {
-  set_time_limit(120s)
-  chosen = summit(seed, difficulty, extra)
-  if vetting.deal_or_refuse(chosen) is not none { check_actions(Player(chosen), actions) }
-}
-
-fn check_actions(take player: Player, actions: [Action]) {
-  for action in actions {
-    match action {
-      :spin(push) => player.press(arrow_for(push))
-      :grab => player.press(" ")
-      :offer(place) => player.press("{place + 1}")
-      :offer_to_all => player.press("123")
-      :call(turn) => player.press("asdf"[turn..turn + 1])
-      :idle(seconds) => player.skip(Int(seconds) % 20)
-    }
-
-    player.wait(150ms)
-    frame = player.frame()
-    expect legibility.first_flaw(frame) == none
-    if player.app.phase is :playing { readout.check(frame.text(), player.app.game) }
-    (rail, counter) = (player.app.game.rail, player.app.game.counter)
-    expect rail.whereabouts.count(place => place == :handed_over) == counter.signatures()
-    for delegate in counter.queue + [0, 1, 2].filter_map(place => counter.at(place)) {
-      expect rail.whereabouts[hook_of(delegate.ticket, rail)] != :handed_over
-    }
-  }
-}
-
-test "the screen shows the game all evening, and closes only when the last delegate has gone" {
-  set_time_limit(120s)
-  var player = Player(summit(each(u32(1), u32(42))))
-  while not player.app.game.counter.is_deserted() {
-    readout.check(player.screen(), player.app.game)
-    player.skip(seconds: 3)
+test "the closing card stays up through Space, 1, p and Esc, and one q ends the game" {
+  var player = Player(summit(1815))
+  player.skip_to_end()
+  card = player.screen()
+  expect card.contains("THE CLOAKROOM MEMORANDUM")
+  expect card.contains("1 of 6 clauses settled, 0 of 14 signatures.")
+  for key in [" ", "1", "p", escape] {
+    player.tap([key], 1s)
+    expect player.screen() == card and not player.session.has_quit()
   }
 
-  expect player.screen().contains("Enter: print the treaty")
-}
-
-test "q quits from a window that's too small, as it says" {
-  var player = Player(summit(1), each(Phase.all))
-  player.session.resize(each((40, 10), (60, 20)))
-  expect player.screen().contains("Enlarge") and not player.session.has_quit()
-  player.press(each("q", "Q"))
+  player.press("q")
   expect player.session.has_quit()
 }
 
@@ -151,6 +96,36 @@ test "the closing card has the treaty's own title, tally and verdict" {
   expect [3, 5, 7].map(row => readout.card_line(screen, row))
     == [page[1], page[page.size - 3], page[page.size - 2]]
 }
+
+// The window
+
+test "the opening card is centered in a larger window" {
+  var player = Player(summit(1815), :briefing)
+  player.session.resize((120, 40))
+  expect readout.cells(player.screen(), 8, 20, 1) == "╭"
+  expect readout.cells(player.screen(), 31, 99, 1) == "╯"
+}
+
+test "the game waits while the window is too small" {
+  var player = Player(summit(1))
+  player.session.resize(each((79, 24), (80, 23)))
+  expect player.screen().contains("Enlarge the window")
+  player.wait(2s)
+  expect player.app.game == Game.new(summit(1))
+  player.session.resize((120, 40))
+  player.wait(2s)
+  expect player.app.game.counter.at(2) is not none and player.screen().contains(" 01 ")
+}
+
+test "q quits from a window that's too small, as it says" {
+  var player = Player(summit(1), each(Phase.all))
+  player.session.resize(each((40, 10), (60, 20)))
+  expect player.screen().contains("Enlarge") and not player.session.has_quit()
+  player.press(each("q", "Q"))
+  expect player.session.has_quit()
+}
+
+// Caps Lock
 
 test "capitals switch the summit, call, cancel, pause and quit" {
   var player = Player(summit(1815), :briefing)
@@ -177,17 +152,6 @@ test "capitals switch the summit, call, cancel, pause and quit" {
   expect player.session.has_quit()
 }
 
-fn Player.outcome(self) -> (Phase, Difficulty, Turn, Bool) {
-  (@app.phase, @app.game.summit.difficulty, @app.game.counter.called, @session.has_quit())
-}
-
-// A call is standing, so that there's one to cancel.
-fn type_letter(edit player: Player, letter: Str, window: (Int, Int)) {
-  player.app.game.call(1)
-  player.session.resize(window)
-  player.press(letter)
-}
-
 test "every capital does what its small letter does, on every screen" {
   set_time_limit(120s)
   (phase, size) = (each(Phase.all), each((80, 24), (60, 20)))
@@ -198,42 +162,4 @@ test "every capital does what its small letter does, on every screen" {
     expect (letter, capital.outcome()) == (letter, small.outcome())
     expect capital.app.game == small.app.game and capital.screen() == small.screen()
   }
-}
-
-test "the closing card stays up through Space, 1, p and Esc, and one q ends the game" {
-  var player = Player(summit(1815))
-  player.skip_to_end()
-  card = player.screen()
-  expect card.contains("THE CLOAKROOM MEMORANDUM")
-  expect card.contains("1 of 6 clauses settled, 0 of 14 signatures.")
-  for key in [" ", "1", "p", escape] {
-    player.tap([key], 1s)
-    expect player.screen() == card and not player.session.has_quit()
-  }
-
-  player.press("q")
-  expect player.session.has_quit()
-}
-
-test "Esc opens, pauses and goes on, ? only pauses, and Space goes on without taking a coat" {
-  var player = Player(summit(1815), :briefing)
-  for (key, is_paused) in [
-    (escape, false),
-    (escape, true),
-    (escape, false),
-    ("?", true),
-    ("?", true),
-    (" ", false),
-  ] {
-    player.press(key)
-    expect player.screen().contains("Paused") == is_paused
-    expect player.screen().contains("Your hands are empty") == not is_paused
-  }
-}
-
-test "the opening card is centered in a larger window" {
-  var player = Player(summit(1815), :briefing)
-  player.session.resize((120, 40))
-  expect readout.cells(player.screen(), 8, 20, 1) == "╭"
-  expect readout.cells(player.screen(), 31, 99, 1) == "╯"
 }
