@@ -1,39 +1,85 @@
 # Cloakroom Diplomacy
 
-A game for the terminal. Fetch coats from a revolving rail at a failed summit, and time your service so that the right delegates are left waiting together. A game takes two or three minutes, and ends by printing whatever treaty your cloakroom produced.
+Cloakroom Diplomacy is a game for one player in a terminal. A peace summit has collapsed, and you run the cloakroom where its delegates queue for their coats. Delegates who wait side by side start talking, so you time your service to leave the right ones together, and to send them home before they lose patience. A game takes two or three minutes, and ends by printing whatever treaty your cloakroom produced.
+
+## Your first treaty
+You need the Stet toolchain, and a terminal of at least 80 columns by 24 rows that shows Unicode. In this folder, build the game and start summit 1815.
 
     stet build
-    tmp/main                # a random summit
-    tmp/main --seed 1815    # the summit with this number, which is printed on its treaty
-    tmp/main --hard         # a summit that needs calls out of turn, with or without --seed
-    tmp/main --patience 20  # every delegate waits 20 seconds longer, or less if it's negative
+    tmp/main --seed 1815
 
-It needs a terminal of at least 80 by 24 that shows Unicode. Whatever the terminal's colors, it fills the window with light text on a dark background of its own, unless `NO_COLOR` is set. The treaty is plain text. The terminal gets its colors back after any ending in the game, Ctrl-C, SIGINT, SIGTERM, SIGHUP and SIGQUIT. Other signals may end the game without putting it back.
+1. Press Enter to open the cloakroom. Three delegates step up to the counter. The Dithers and Drizzlemark each hold half of the Clocks clause, and start to settle it.
+2. The Dithers are at place 2, with ticket No. 01. That hook is already at the pointer, so press Space to take the coat.
+3. Wait for the handshake, which comes about nine seconds after opening. Clocks gets a ✓ at the top of the screen.
+4. Press 2 to hand the coat over. The Dithers go home, and sign the treaty.
+5. When Ennuy has stepped up in their place, press q twice to close early.
+
+The game prints this treaty.
+
+```
+==================================================================
+                     THE CLOAKROOM MEMORANDUM
+                         Summit No. 1815
+==================================================================
+
+We, the delegates, having nothing better to do while we waited for
+our coats, have agreed as follows.
+
+Article 1. Herring (never discussed)
+
+Article 2. Clocks
+    The Dithers shall give back the missing hour,
+    and Drizzlemark shall not ask where it has been.
+
+Article 3. Border (never discussed)
+
+Article 4. Goose (never discussed)
+
+Article 5. River (never discussed)
+
+Article 6. Apology (never discussed)
+
+Signed, in their coats: The Dithers.
+
+Still waiting when the shutter came down: Upper Ulk, Ennuy,
+Drizzlemark, Outer Moot, Quibbland, Grudgistan, Haggleburg,
+Snubia, Lower Ulk, Costa Bravado, Vostrania, San Tedio, Pomerell.
+
+==================================================================
+           1 of 6 clauses settled, 1 of 14 signatures.
+   Fine words, but too few signed them. The pigeons nest in it.
+==================================================================
+```
+
+Run `tmp/main` by itself to play a random summit. Its number is printed on the treaty, and `--seed` with that number plays it again.
 
 ## How to play
-| Key | What it does |
-|-|-|
-| ← → | Spin the rail by one hook |
-| ↓ ↑ | Spin it back or on by five |
-| Space | Take the coat at the pointer, or hang it back |
-| 1 2 3 | Hand the coat over at that place |
-| a s d f | Call the first, second, third or fourth in the queue to step up next |
-| h | On the opening card, switch between the ordinary and the hard summit of this number |
-| p | Pause, and show the rules |
-| q, then q again | Close early, and print the treaty so far |
+Fourteen delegates queue for three places at the counter. Between them they hold both halves, ◐ and ◑, of six clauses, and each has 30 to 70 seconds of patience. You win in full by getting all six clauses settled, and sending all fourteen home in their own coats.
 
-A capital does the same as its small letter, so Caps Lock makes no difference.
-
-Every tap of an arrow moves the rail by its full amount, however far it still has to go, unless you stop it with Space. There's one limit, since fast tapping can look like a held key. A press is taken for a held key if it's the fourth or later in an unbroken run of the same arrow, each less than 0.15 seconds after the one before. A different arrow starts a new run. Such a press is dropped if the rail still has three of that arrow's moves to make, so the rail stops soon after you let go. If your keyboard repeats more slowly than that, every repeat counts as a tap, and the rail may run on until you press Space.
-
-Fourteen delegates queue for three places at the counter. Between them they hold both halves, ◐ and ◑, of six clauses, and each has 30 to 70 seconds of patience. That's so in hard summits too.
+To serve a delegate, read the ticket below them, spin the rail until their coat is at the pointer, take it, and press the digit of their place.
 
 - Neighbors who hold the two halves of a clause settle it in 8 seconds. If either half leaves the building first, the clause is lost.
 - Other neighbors make small talk for 5 seconds, and then swap what they hold. That's how a tired delegate passes a half to a fresher one, and how a half ends up with the person you were about to serve.
-- A delegate whose patience runs out storms off, and doesn't sign. Offering the wrong coat costs 5 seconds of it, but each delegate pays only once while that coat stays in your hand. Hanging it back, or taking another, starts afresh.
+- A delegate who gets their coat signs the treaty. One whose patience runs out at the counter storms off, and doesn't sign.
+- Offering the wrong coat costs 5 seconds of patience, but each delegate pays only once while that coat stays in your hand. Hanging it back, or taking another, starts afresh.
 - A smudged ticket, such as `No. 2? plum cape`, gives only the first digit and the coat's looks.
 
-Serve everyone at once and nothing gets settled. It pays to fetch a coat during a negotiation, and hold it until the handshake.
+If you serve everyone at once, nothing gets settled. It pays to fetch a coat during a negotiation, and hold it until the handshake.
+
+| Key | What it does |
+|-|-|
+| Enter | It opens the cloakroom, or goes on after a pause. On the closing card, it prints the treaty. |
+| ← → | They spin the rail by one hook. |
+| ↓ ↑ | They spin it back or on by five hooks. |
+| Space | It stops the rail, and takes the coat at the pointer or hangs it back. On the opening card or in a pause, it does what Enter does. |
+| 1 2 3 | They hand the coat over at that place. |
+| a s d f | They call the first, second, third or fourth in the queue to step up next. |
+| p or Esc | Either one pauses the game, and shows the rules. On the opening card or in a pause, it does what Enter does. |
+| ? | It pauses the game and shows the rules too, but doesn't end a pause. |
+| h | On the opening card, it switches between the ordinary and the hard summit of this number. |
+| q | It pauses the game, and a second q closes early and prints the treaty so far. On either the opening or the closing card, one q is enough to leave. |
+
+A capital does the same as its small letter, so Caps Lock makes no difference.
 
 ### Calling out of turn
 The delegate you call takes the next place to be filled. Until then the call is free: a later one replaces it, and `a` cancels it. As they step up, everyone who was ahead of them is passed over, and loses 5 seconds of patience. Someone who has been passed over twice, or who has only 5 seconds or fewer, stands their ground, and nobody behind them can be called. The treaty lists those who stepped up out of turn.
@@ -41,15 +87,28 @@ The delegate you call takes the next place to be filled. Until then the call is 
 The queue shows a key, such as `[d]`, by each delegate who can be called. It marks the one who is `CALLED`, and those who have been `passed ×1` or `passed ×2`.
 
 ### Hard summits
-Three halves without their partners jam the counter, since nobody can leave without losing a clause. An ordinary summit never comes to that if you call nobody. In a hard one the halves are further apart, and it takes at least three calls to win in full.
+Three halves without their partners jam the counter, since nobody can leave without losing a clause. An ordinary summit never comes to that if you call nobody. A hard one has as many delegates and clauses, and the same range of patience, but its halves are further apart, and it takes at least three calls to win in full. To play one, run `tmp/main --hard`, with or without `--seed`, or press h on the opening card.
 
 ### More patience, or less
-`--patience N` adds N seconds to the patience that every delegate is dealt. N is a whole number from -25 to 25, and it works with or without `--seed` and `--hard`. A number deals the same coats, queue, tickets and halves with any patience, so you can practice a summit and then play it for real. Talks and penalties don't change, and a bar is full at 70 seconds or more. The opening card and the treaty give the change, as in "Summit No. 1815, patience +20 s".
+`tmp/main --patience 20` makes every delegate wait 20 seconds longer. The change can be any whole number from -25 to 25, and it works with or without `--seed` and `--hard`. A number deals the same coats, queue, tickets and halves with any patience, so you can practice a summit and then play it for real. Talks and penalties don't change, and a bar is full at 70 seconds or more. The opening card and the treaty give the change, as in "Summit No. 1815, patience +20 s".
 
-You're never dealt a summit that can't be won in full, and too little patience can make one impossible. A win counts only if it makes no call in the first half second after the cloakroom opens, though you may call that early. If the game finds no way to win the number that you asked for, it says so and exits with status 2, and if `h` would switch to such a summit, the card says so and the chosen one stays. That almost never happens down to -10. It happens to about one ordinary summit in four at -20, and two hard ones in five, and to seven in eight of either kind at -25. A summit that's dealt with some patience is dealt with any more. Without `--seed`, the game picks a number that can be won both ways, which can take up to a second or so. With less patience, a win may take calls, quick fetching and exact timing, even in an ordinary summit.
+With less patience, a win may take calls, quick fetching and exact timing, even in an ordinary summit.
+
+## The fine print
+
+### Held keys
+Every tap of an arrow moves the rail by its full amount, however far it still has to go, unless you stop it with Space. There's one limit, since fast tapping can look like a held key. A press is taken for a held key if it's the fourth or later in an unbroken run of the same arrow, each less than 0.15 seconds after the one before. A different arrow starts a new run. Such a press is dropped if the rail still has three of that arrow's moves to make, so the rail stops soon after you let go. If your keyboard repeats more slowly than that, every repeat counts as a tap, and the rail may run on until you press Space.
+
+### Colors and signals
+Whatever the terminal's colors, the game fills the window with light text on a dark background of its own, unless `NO_COLOR` is set. The treaty is plain text. The terminal gets its colors back after any ending in the game, Ctrl-C, SIGINT, SIGTERM, SIGHUP and SIGQUIT. Other signals may end the game without putting it back.
+
+### Refused summits
+You're never dealt a summit that can't be won in full, and too little patience can make one impossible. A win counts only if it makes no call in the first half second after the cloakroom opens, though you may call that early. If the game finds no way to win the number that you asked for, it says so and exits with status 2. If h would switch to such a summit, the card says so, and the chosen one stays.
+
+A refusal almost never happens down to -10. It happens to about one ordinary summit in four at -20, and two hard ones in five, and to seven in eight of either kind at -25. A summit that's dealt with some patience is dealt with any more. Without `--seed`, the game picks a number whose ordinary and hard summits can both be won, which can take up to a second or so.
 
 ## What's proved
-The proofs are about the game's state, and stop short of the keys, the clock and the screen. They count time in ticks, which are 20 to a second, and don't rule out a crash.
+A proved rule holds for every summit and every way of playing it, and `stet prove` checks that. The proofs are about the game's state, and stop short of the keys, the clock and the screen. They count time in ticks, which are 20 to a second, and don't rule out a crash.
 
 **Talks**
 - A clause advances only while the holders of its two halves are side by side and patient. Then it advances on every tick, it's settled after 8 seconds, and it never goes back.
@@ -100,14 +159,16 @@ Every summit that you're offered can be won in full. That's checked at each deal
 - If the first can't win with the patience that you chose, the game searches for a win by a second, who knows the summit by heart. They take a second for a coat, and a tenth more for each hook. They have perfect timing, but make no call in the first half second.
 - If that search finds nothing, the game tries each smaller patience, down to -25. A win that's found there is played through again with the patience that you chose, and the game would stop with an error if it didn't win.
 
-It's proved only that no summit is dealt unless one of those attendants has passed the check with that very patience, and that the second's check allows no call in the first half second. That the checks are otherwise right, that the attendants play as described, and that the real rail is quick enough for them are only tested. So is that dealing is quick, that the first attendant also wins with extra patience, and that a win always carries over to more patience. The tests play hard summits 0 to 999, and others at random.
+It's proved only that no summit is dealt unless one of those attendants has passed the check with that very patience, and that the second's check allows no call in the first half second. Only tests show that the checks are otherwise right, that the attendants play as described, and that the real rail is quick enough for them. Only tests show that dealing is quick, that the first attendant also wins with extra patience, and that a win carries over to more patience. The tests play hard summits 0 to 999, and others at random.
 
 A refusal doesn't mean that a summit can't be won. The search doesn't try every timing, and gives up after 100,000 positions.
 
 ## What's only tested
-- The keys, in capitals too, and their timing, passing each one on to the game, the clock's rate, and pausing.
-- That `--hard` and `h` choose the hard summit, that `--patience` is read and `h` keeps it, and how a refusal is reported.
-- All that's on the screen, including the news and the colors, and putting the terminal back.
-- The treaty's text: the words and names in each article, their order, its title, heading and tally, and that its verdict is true of the evening.
-- That small talk takes 5 seconds, that a wrong coat costs 5, and that an arrow is worth one hook or five.
-- That both halves of six clauses are dealt, that an ordinary summit never jams if nobody is called, that the first four tickets are clean, and that a number always deals the same summit.
+`stet test --scripts` tries the rest on examples and on generated play, so it could miss a rare fault.
+
+- The keys do what the table says, in capitals too, and each is timed and passed on to the game. The clock runs at the right rate, and stops in a pause.
+- `--hard` and h choose the hard summit, `--patience` is read, and h keeps it. The options and h both put a summit through the check above, and report a refusal.
+- The screen shows the game truly, including the news and the colors, and the terminal is put back afterward.
+- The treaty has the right words and names in each article, in the right order. Its title, heading and tally are right, and its verdict is true of the evening.
+- Small talk takes 5 seconds, a wrong coat costs 5, and an arrow is worth one hook or five.
+- Both halves of six clauses are dealt, and an ordinary summit never jams if nobody is called. The first four tickets are never smudged, and a number always deals the same summit.

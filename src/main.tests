@@ -105,6 +105,52 @@ test "one q on the closing card prints the treaty, with an unfinished clause cut
   )
 }
 
+// If this has to change, so does the example in README.md.
+const first_treaty = """
+  ==================================================================
+                       THE CLOAKROOM MEMORANDUM
+                           Summit No. 1815
+  ==================================================================
+
+  We, the delegates, having nothing better to do while we waited for
+  our coats, have agreed as follows.
+
+  Article 1. Herring (never discussed)
+
+  Article 2. Clocks
+      The Dithers shall give back the missing hour,
+      and Drizzlemark shall not ask where it has been.
+
+  Article 3. Border (never discussed)
+
+  Article 4. Goose (never discussed)
+
+  Article 5. River (never discussed)
+
+  Article 6. Apology (never discussed)
+
+  Signed, in their coats: The Dithers.
+
+  Still waiting when the shutter came down: Upper Ulk, Ennuy,
+  Drizzlemark, Outer Moot, Quibbland, Grudgistan, Haggleburg,
+  Snubia, Lower Ulk, Costa Bravado, Vostrania, San Tedio, Pomerell.
+
+  ==================================================================
+             1 of 6 clauses settled, 1 of 14 signatures.
+     Fine words, but too few signed them. The pigeons nest in it.
+  ==================================================================
+  """
+
+test "the first game in README.md prints the treaty that's shown, for a quick or a slow player" {
+  run_as_written()
+  choose("--seed 1815")
+  delay = each(500ms, 15s)
+  Stdin.after(1s, "\r ")
+  Stdin.after(10s + delay, "2")
+  Stdin.after(11s + delay * 2, "qq")
+  expect main() == 0 and Stdout.out.ends_with("{first_treaty}\n")
+}
+
 test "a seed that's out of range is refused" {
   Env.arguments = ["--seed", each("-1", "4294967296", "goose")]
   expect main() == 2
